@@ -1,7 +1,7 @@
-// Each layer is given as (line, mask, bytes).
+// Each layer is given as (line, mask, bytes). Returns the positions of those in the deepest pile.
 fn pile(priorities: Priorities, mask: Lines, rows: [(Line, Lines, u32)]) -> List<Size> {
   layers = rows.map(((line, masked, bytes)) => Layer { line, mask: masked, bytes })
-  Nesting(priorities, layers).deepest_pile(mask)
+  Nesting(priorities, layers).deepest_pile(mask).filter_map(layer => layers.find(layer))
 }
 
 test "handlers pile up in order of priority" {
