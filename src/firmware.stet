@@ -1,0 +1,137 @@
+// Assembled firmware, and the controller's fixed dimensions.
+import ./lines { Level, Line, Priorities }
+
+pub const word_bytes = 4
+
+// RAM is made of regions of this size: the first has the data, and each stack has one to itself.
+pub const region_bytes = 1 << 16
+
+pub const max_tasks = 16
+pub const max_instructions = 1 << 16
+
+// Code isn't in RAM. The address of an instruction is this plus its position.
+pub const code_base: u32 = 0x0800_0000
+
+// Entering a handler pushes the return address and r0 to r3.
+pub const saved_registers = 4
+pub const entry_bytes = word_bytes * (1 + saved_registers)
+
+// r0 to r7, and then two that can only be read.
+pub type Register = u8 where it <= zero
+pub const general_registers = 8
+pub const stack_pointer = 8
+pub const zero = 9
+
+// The position of an instruction.
+pub type Pc = Int where 0 <= it <= max_instructions
+
+pub type Op =
+  | mov
+  | add
+  | sub
+  | mul
+  | div
+  | rem
+  | bit_and
+  | bit_or
+  | bit_xor
+  | shl
+  | shr
+  | load
+  | loadb
+  | store
+  | storeb
+  | input
+  | jump
+  | beq
+  | bne
+  | blt
+  | bge
+  | push
+  | pop
+  | reserve
+  | release
+  | call
+  | ret
+  | system(SystemOp)
+
+// These can change what runs next. `enter` begins each handler. In a handler `ret` becomes `leave`,
+// and in a task it becomes `finish`.
+pub type SystemOp =
+  | enter
+  | leave
+  | finish
+  | mask
+  | unmask
+  | getmask
+  | setmask
+  | raise
+  | sleep
+  | wait
+  | wake
+  | halt
+
+// The last operand is register `c` plus `value`, so a register, a number and an address are all
+// read in the same way.
+pub data Instruction {
+  op: Op,
+  a: Register = zero,
+  b: Register = zero,
+  c: Register = zero,
+  is_function_start: Bool = false,
+  target: u16 = 0,
+  value: u32 = 0,
+}
+
+// Where an instruction came from.
+pub data Origin { routine: Text, line: Int }
+
+pub data Stack { name: Text, declared: Size }
+
+// Task n runs on stack n.
+pub data Task { name: Text, priority: u8, entry: Pc }
+
+// Raises a line at cycle `first`, and then after gaps from `shortest` to `longest`.
+pub data Timer { first: u32, shortest: u32, longest: u32 } where 1 <= shortest <= longest
+
+pub data Handler { name: Text, priority: Level, entry: Pc, timer: Timer? }
+
+// What the controller can be running.
+pub type Context = task(Size) | handler(Line)
+
+pub data Firmware {
+  code: List<Instruction> = [],
+  origins: List<Origin> = [],
+  tasks: List<Task> = [],
+  handlers: List<Handler> = [],
+  stacks: List<Stack> = [],
+  data_bytes: Size = 0,
+}
+
+// The stack that all handlers share, which comes after the tasks' stacks. If there's none, a
+// handler runs on the stack of the task that it interrupts.
+pub fn Firmware.interrupt_stack(self) -> Size? {
+  if @stacks.size > @tasks.size { @tasks.size } else { none }
+}
+
+pub fn Firmware.priorities(self) -> Priorities { @handlers.map(handler => handler.priority) }
+
+pub fn Firmware.name(self, context: Context) -> Str {
+  match context {
+    :task(number) => @tasks[number].name
+    :handler(line) => @handlers[line].name
+  }
+}
+
+pub fn Firmware.entry(self, context: Context) -> Pc {
+  match context {
+    :task(number) => @tasks[number].entry
+    :handler(line) => @handlers[line].entry
+  }
+}
+
+// The tasks, and then the handlers.
+pub fn Firmware.contexts(self) -> List<Context> {
+  List.filled_by(@tasks.size, number => Context.task(number))
+    + List.filled_by(@handlers.size, line => Context.handler(line))
+}
