@@ -1,0 +1,210 @@
+// The assembler's second pass, which turns each statement into an instruction.
+import ./firmware { Firmware, Instruction, Op, Register }
+import ./lines { Lines }
+import ./outline { Kind, Outline, Routine }
+import ./source { SourceError, Statement }
+
+// The operands that an instruction takes. A value is a sum of numbers, names and one register.
+type Form =
+  | nothing
+  | register
+  | value
+  | register_value
+  | two_registers_value
+  | register_address
+  | label
+  | register_value_label
+  | line_set
+  | handler
+  | task
+
+table mnemonic(word: Str) -> (Op, Form)? {
+  "mov"     => (:mov, :register_value)
+  "add"     => (:add, :two_registers_value)
+  "sub"     => (:sub, :two_registers_value)
+  "mul"     => (:mul, :two_registers_value)
+  "div"     => (:div, :two_registers_value)
+  "rem"     => (:rem, :two_registers_value)
+  "and"     => (:bit_and, :two_registers_value)
+  "or"      => (:bit_or, :two_registers_value)
+  "xor"     => (:bit_xor, :two_registers_value)
+  "shl"     => (:shl, :two_registers_value)
+  "shr"     => (:shr, :two_registers_value)
+  "load"    => (:load, :register_address)
+  "loadb"   => (:loadb, :register_address)
+  "store"   => (:store, :register_address)
+  "storeb"  => (:storeb, :register_address)
+  "input"   => (:input, :register)
+  "jump"    => (:jump, :label)
+  "beq"     => (:beq, :register_value_label)
+  "bne"     => (:bne, :register_value_label)
+  "blt"     => (:blt, :register_value_label)
+  "bge"     => (:bge, :register_value_label)
+  "push"    => (:push, :value)
+  "pop"     => (:pop, :register)
+  "reserve" => (:reserve, :value)
+  "release" => (:release, :value)
+  "call"    => (:call, :value)
+  "ret"     => (:ret, :nothing)
+  "mask"    => (:system(:mask), :line_set)
+  "unmask"  => (:system(:unmask), :line_set)
+  "getmask" => (:system(:getmask), :register)
+  "setmask" => (:system(:setmask), :value)
+  "raise"   => (:system(:raise), :handler)
+  "sleep"   => (:system(:sleep), :value)
+  "wait"    => (:system(:wait), :nothing)
+  "wake"    => (:system(:wake), :task)
+  "halt"    => (:system(:halt), :nothing)
+  else      => none
+}
+
+table return_op(kind: Kind) -> Op {
+  :function => :ret
+  :handler  => :system(:leave)
+  :task     => :system(:finish)
+}
+
+pub fn assemble(text: Str) -> Firmware {
+  plan = outline.of(text)
+  var code = List<Instruction>()
+  for routine in plan.routines { add_routine(edit code, plan, routine) }
+
+  Firmware { ..plan.firmware, code }
+}
+
+// Control can't leave a routine except by a call or a return, so every byte on a stack belongs to
+// one routine's frame.
+fn add_routine(edit code: List<Instruction>, plan: Outline, routine: Routine) {
+  start = code.size
+  if routine.kind is :handler { code.push(Instruction { op: :system(:enter) }) }
+  for statement in routine.body { code.push(instruction(plan, routine, statement)) }
+
+  has_ending = code[start..].last() is some(last)
+    and last.op is :jump | :ret | :system(:leave | :finish | :halt)
+  if not has_ending or routine.labels.any((_, pc) => pc == code.size) {
+    message = "`{routine.name}` has to end with `ret`, `jump` or `halt`"
+    fail SourceError { line: routine.line, message }
+  }
+
+  code[start].is_function_start = routine.kind is :function
+}
+
+fn instruction(plan: Outline, routine: Routine, take statement: Statement) -> Instruction {
+  word = statement.name("an instruction")
+  (op, form) = mnemonic(word) else fail statement.error("there's no instruction `{word}`")
+  var made = Instruction { op: if op is :ret { return_op(routine.kind) } else { op } }
+  match form {
+    :nothing => {}
+    :register => made.a = register(edit statement)
+    :value => (made.c, made.value) = value(plan, edit statement)
+    :register_value => {
+      made.a = register(edit statement)
+      (made.c, made.value) = value(plan, edit statement)
+    }
+    :two_registers_value => {
+      made.a = register(edit statement)
+      made.b = source_register(edit statement)
+      (made.c, made.value) = value(plan, edit statement)
+    }
+    :register_address => {
+      made.a = register(edit statement)
+      statement.keyword("[")
+      (made.c, made.value) = value(plan, edit statement)
+      statement.keyword("]")
+    }
+    :label => made.target = label(routine, edit statement)
+    :register_value_label => {
+      made.b = source_register(edit statement)
+      (made.c, made.value) = value(plan, edit statement)
+      made.target = label(routine, edit statement)
+    }
+    :line_set => made.value = line_set(plan, edit statement)
+    :handler => made.value = handler_line(plan, edit statement)
+    :task => made.value = task_number(plan, edit statement)
+  }
+
+  statement.end()
+  made
+}
+
+fn eat_register(edit statement: Statement) -> Register? {
+  for number, name in outline.register_names {
+    if statement.eat(name) { return u8(number) }
+  }
+
+  none
+}
+
+fn source_register(edit statement: Statement) -> Register {
+  eat_register(edit statement) else fail statement.expected("a register")
+}
+
+// Only the stack instructions move the stack pointer, so the gauge sees every change.
+fn register(edit statement: Statement) -> Register {
+  if statement.peek() == "sp" { fail statement.expected("one of r0 to r7") }
+  source_register(edit statement)
+}
+
+// Returns the sum's register and the total of its other terms, which wraps as the controller does.
+fn value(plan: Outline, edit statement: Statement) -> (Register, u32) {
+  var base: Register = firmware.zero, total: u32 = 0, is_negative = statement.eat("-")
+  loop {
+    if eat_register(edit statement) is some(named) {
+      if is_negative {
+        fail statement.error("a register can't be subtracted in a value")
+      }
+
+      if base != firmware.zero { fail statement.error("a value can have only one register") }
+      base = named
+    } else {
+      term = constant(plan, edit statement)
+      total = if is_negative { total -% term } else { total +% term }
+    }
+
+    is_negative = statement.eat("-")
+    if not is_negative and not statement.eat("+") { return (base, total) }
+  }
+}
+
+fn constant(plan: Outline, edit statement: Statement) -> u32 {
+  if not statement.is_at_name() { return u32(statement.number("a value", 0, u32.max_value())) }
+  name = statement.name("a value")
+  match plan.symbols.get(name) else fail statement.error("`{name}` isn't defined") {
+    :constant(number) | :address(number) => number
+    :function(pc) => firmware.code_base + u32(pc)
+    :task(_) | :handler(_) => fail statement.error("`{name}` can only be started by the controller")
+  }
+}
+
+fn label(routine: Routine, edit statement: Statement) -> u16 {
+  name = statement.name("a label")
+  pc = routine.labels.get(name) else fail statement.error("`{routine.name}` has no label `{name}`")
+  u16.of(pc) else fail statement.error("no instruction follows `{name}`")
+}
+
+// all | upto PRIORITY | HANDLER...
+fn line_set(plan: Outline, edit statement: Statement) -> Lines {
+  if statement.eat("all") { return lines.first(plan.firmware.handlers.size) }
+  if statement.eat("upto") {
+    return lines.up_to(plan.firmware.priorities(), u8(statement.number("a priority", 1, 255)))
+  }
+
+  var set: Lines = 0
+  loop {
+    set |= lines.only(handler_line(plan, edit statement))
+    if statement.peek() is none { return set }
+  }
+}
+
+fn handler_line(plan: Outline, edit statement: Statement) -> u32 {
+  name = statement.name("an interrupt's name")
+  some(:handler(line)) =
+    plan.symbols.get(name) else fail statement.error("`{name}` isn't an interrupt")
+  u32(line)
+}
+
+fn task_number(plan: Outline, edit statement: Statement) -> u32 {
+  name = statement.name("a task's name")
+  some(:task(number)) = plan.symbols.get(name) else fail statement.error("`{name}` isn't a task")
+  u32(number)
+}

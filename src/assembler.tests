@@ -1,0 +1,58 @@
+const declarations = """
+  const eight 8
+  data buffer 16
+  interrupt low priority 1
+    ret
+  interrupt high priority 2
+    ret
+  func helper
+    ret
+  task main priority 1 stack 64
+  """
+
+// Assembles one statement of `main`, which is on line 10 and at position 5.
+fn one(statement: Str) -> Instruction { assemble("{declarations}\ntop: {statement}\nret").code[5] }
+
+test "each form of operand" {
+  expect one("mov r1, -1") == Instruction { op: :mov, a: 1, value: 0xffff_ffff }
+  expect one("add r1, sp, r7") == Instruction { op: :add, a: 1, b: 8, c: 7 }
+  expect one("load r0, [buffer + r2 - eight]")
+    == Instruction { op: :load, a: 0, c: 2, value: 0xffe8 }
+  expect one("blt r3, 0x10, top") == Instruction { op: :blt, b: 3, value: 16, target: 5 }
+  expect one("call helper") == Instruction { op: :call, value: 0x0800_0004 }
+  expect one("raise high") == Instruction { op: :system(:raise), value: 1 }
+  expect one("wake main") == Instruction { op: :system(:wake), value: 0 }
+  expect one("mask all").value == 0b11 and one("mask upto 1").value == 0b01
+  expect one("unmask high").value == 0b10 and one("unmask high, low").value == 0b11
+}
+
+test "each kind of routine starts and returns in its own way" {
+  code = assemble("{declarations}\nret").code
+  expect code[2..].map(made => made.op)
+    == [:system(:enter), :system(:leave), :ret, :system(:finish)]
+  expect code.map(made => made.is_function_start) == [false, false, false, false, true, false]
+}
+
+fn problem(body: Str) -> Text {
+  _ = assemble("{declarations}\n{body}") catch e { return "{e.line else 0}: {e.message}" }
+  "accepted"
+}
+
+test problem {
+  ""                           => "9: `main` has to end with `ret`, `jump` or `halt`"
+  "push 1"                     => "9: `main` has to end with `ret`, `jump` or `halt`"
+  "jump end\nend:"             => "9: `main` has to end with `ret`, `jump` or `halt`"
+  "fly"                        => "10: there's no instruction `fly`"
+  "mov sp, 0"                  => "10: expected one of r0 to r7, but found `sp`"
+  "mov r8, 0"                  => "10: expected a register, but found `r8`"
+  "push r0 + r1"               => "10: a value can have only one register"
+  "push 4 - r1"                => "10: a register can't be subtracted in a value"
+  "push 0x100000000"           => "10: expected a value from 0 to 4,294,967,295, but found `0x100000000`"
+  "load r0, [sp"               => "10: expected `]`, but found the end of the line"
+  "call missing"               => "10: `missing` isn't defined"
+  "call low"                   => "10: `low` can only be started by the controller"
+  "top: ret\nfunc f\njump top" => "12: `f` has no label `top`"
+  "mask main"                  => "10: `main` isn't an interrupt"
+  "wake low"                   => "10: `low` isn't a task"
+  "ret r0"                     => "10: expected the end of the line, but found `r0`"
+}
