@@ -1,0 +1,47 @@
+import ./firmware { Instruction, Stack }
+
+fn new_gauge() -> Gauge {
+  stack = Stack { name: "main", declared: 0 }
+  Gauge(Firmware { code: List.filled(10, Instruction { op: :ret }), stacks: [stack, stack] })
+}
+
+fn Gauge.call(edit self, edit trail: Trail, site: Pc, callee: Pc, depth_before: u32) {
+  trail.push_call(site, depth_before)
+  @note_growth(edit trail, site, callee, depth_before + 4)
+}
+
+fn Gauge.listing(self, peak: Size) -> List<(Int, u32)> {
+  @frames(@peaks[peak]).map(frame => (Int(frame.pc), frame.bytes))
+}
+
+test "a peak keeps its calls after they've returned" {
+  var gauge = new_gauge(), trail = gauge.track(:task(0), 0)
+  gauge.note_growth(edit trail, 0, 0, 8)
+  gauge.call(edit trail, 1, 5, 8)
+  gauge.note_growth(edit trail, 6, 6, 28)
+  expect trail.frame_start() == 12 and trail.pop_call().site == 1 and trail.frame_start() == 0
+  gauge.call(edit trail, 2, 8, 8)
+  expect gauge.listing(0) == [(1, 8), (6, 20)]
+
+  gauge.note_growth(edit trail, 8, 8, 32)
+  expect gauge.listing(0) == [(2, 8), (8, 24)]
+  expect gauge.deepest_at(0, 6) == 28 and gauge.deepest_at(0, 7) is none
+  expect gauge.reached(0) == 32 and gauge.reached(1) == 0
+}
+
+test "each mask has its own peak, and unmasking at depth counts" {
+  var gauge = new_gauge(), trail = gauge.track(:task(0), 0)
+  gauge.change_mask(edit trail, 1, 0, 0)
+  gauge.note_growth(edit trail, 1, 1, 40)
+  gauge.change_mask(edit trail, 0, 3, 16)
+  expect gauge.peaks.map(peak => (peak.mask, peak.bytes)) == [(0, 16), (1, 40)]
+  expect gauge.listing(0) == [(3, 16)]
+}
+
+test "a handler's peak leaves out what it interrupted" {
+  var gauge = new_gauge(), trail = gauge.track(:handler(0), 4)
+  trail.start(1, 100)
+  gauge.call(edit trail, 5, 7, 120)
+  expect gauge.peaks[0].bytes == 24 and gauge.reached(1) == 124
+  expect gauge.listing(0) == [(5, 20), (5, 0), (7, 4)]
+}
