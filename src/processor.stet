@@ -1,0 +1,120 @@
+// Runs the ordinary instructions of one task or handler. This is the hot loop.
+import random { Rng }
+import ./firmware { Firmware, Instruction, Pc, code_base, stack_pointer }
+import ./gauge { Gauge, Trail }
+import ./memory { Fault, Memory }
+
+pub type Registers = [u32; 10]
+
+// A task or a handler.
+pub data Thread { trail: Trail, pc: Pc, cycles: Int = 0 }
+
+// What all the threads share.
+pub data Board { memory: Memory, gauge: Gauge, inputs: Rng }
+
+pub fn Board.new(program: Firmware, fill: u8, seed: u64) -> Board {
+  Board { memory: Memory(program, fill), gauge: Gauge(program), inputs: random.stream(seed, 0) }
+}
+
+// Runs until the budget of cycles is spent or a system instruction is next, and returns the cycles
+// that it took. After a fault, the thread is at the instruction that caused it.
+pub fn run(
+  code: [Instruction],
+  edit thread: Thread,
+  edit registers: Registers,
+  edit board: Board,
+  budget: Int,
+) -> Int {
+  edit trail = thread.trail
+  edit ram = board.memory
+  stack = trail.stack
+  registers[stack_pointer] = ram.stack_pointer(stack)
+  var pc = thread.pc, spent = 0
+  while spent < budget {
+    thread.pc = pc
+    site = pc
+    instruction = code[site]
+    left = registers[instruction.b]
+    value = registers[instruction.c] +% instruction.value
+    pc += 1
+    match instruction.op {
+      :mov => registers[instruction.a] = value
+      :add => registers[instruction.a] = left +% value
+      :sub => registers[instruction.a] = left -% value
+      :mul => registers[instruction.a] = left *% value
+      :div => registers[instruction.a] = left / divisor(value)
+      :rem => registers[instruction.a] = left % divisor(value)
+      :bit_and => registers[instruction.a] = left & value
+      :bit_or => registers[instruction.a] = left | value
+      :bit_xor => registers[instruction.a] = left ^ value
+      :shl => registers[instruction.a] = if value < 32 { left <<% value } else { 0 }
+      :shr => registers[instruction.a] = if value < 32 { left >> value } else { 0 }
+      :load => registers[instruction.a] = ram.load(value)
+      :loadb => registers[instruction.a] = ram.load_byte(value)
+      :store => ram.store(value, registers[instruction.a])
+      :storeb => ram.store_byte(value, u8.wrap(registers[instruction.a]))
+      :input => registers[instruction.a] = u32.wrap(board.inputs.next())
+      :jump => pc = instruction.target
+      :beq => if left == value { pc = instruction.target }
+      :bne => if left != value { pc = instruction.target }
+      :blt => if left < value { pc = instruction.target }
+      :bge => if left >= value { pc = instruction.target }
+      :push => {
+        board.gauge.note_growth(edit trail, site, site, ram.push(stack, value))
+        registers[stack_pointer] = ram.stack_pointer(stack)
+      }
+      :pop => {
+        registers[instruction.a] = ram.pop(stack, trail.frame_start())
+        registers[stack_pointer] = ram.stack_pointer(stack)
+      }
+      :reserve => {
+        board.gauge.note_growth(edit trail, site, site, ram.reserve(stack, value))
+        registers[stack_pointer] = ram.stack_pointer(stack)
+      }
+      :release => {
+        ram.release(stack, value, trail.frame_start())
+        registers[stack_pointer] = ram.stack_pointer(stack)
+      }
+      :call => {
+        pc = function_at(code, value)
+        trail.push_call(site, ram.depth(stack))
+        board.gauge.note_growth(edit trail, site, pc, ram.push(stack, address_of(site + 1)))
+        registers[stack_pointer] = ram.stack_pointer(stack)
+      }
+      :ret => {
+        check_balanced(trail, ram)
+        call = trail.pop_call()
+        pc = call.site + 1
+        check_return_address(ram.pop(stack, call.depth_before), pc)
+        registers[stack_pointer] = ram.stack_pointer(stack)
+      }
+      :system(_) => return spent
+    }
+
+    spent += 1
+  }
+
+  thread.pc = pc
+  spent
+}
+
+pub fn address_of(pc: Pc) -> u32 { code_base + u32(pc) }
+
+inline fn divisor(value: u32) -> u32 {
+  if value == 0 { fail Fault.division_by_zero }
+  value
+}
+
+inline fn function_at(code: [Instruction], address: u32) -> Pc {
+  pc = Int(address) - Int(code_base)
+  if not (0 <= pc < code.size and code[pc].is_function_start) { fail Fault.not_a_function }
+  pc
+}
+
+pub inline fn check_balanced(trail: Trail, ram: Memory) {
+  if ram.depth(trail.stack) != trail.frame_start() { fail Fault.unbalanced_return }
+}
+
+pub inline fn check_return_address(popped: u32, expected: Pc) {
+  if popped != address_of(expected) { fail Fault.return_address_overwritten }
+}
