@@ -1,0 +1,194 @@
+// The whole controller: switches between tasks and handlers, and runs the system instructions.
+import ./firmware { Context, Firmware, Instruction, Pc, SystemOp }
+import ./lines { Level, Line, Lines }
+import ./memory { Fault }
+import ./processor { Board, Registers, Thread }
+import ./scheduler { Scheduler }
+
+// The limit leaves room to add a sleep or a timer's period to any cycle.
+pub type Cycles = Int where 1 <= it <= 1_000_000_000_000_000_000
+
+pub data Settings { cycles: Cycles = 1_000_000, seed: u64 = 1, fill: u8 = 0xa5 }
+
+pub data Crash { fault: Fault, context: Context, pc: Pc }
+
+// What a run leaves behind. `threads` are in the order of `Firmware.contexts`.
+pub data Run { board: Board, threads: List<Thread>, cycles: Int }
+
+// A handler that has been entered and hasn't returned. `shut_out` has the lines that its priority
+// or the masks beneath it hold off. It can't unmask those.
+data Nested { thread: Size, shut_out: Lines, return_to: Pc }
+
+type Machine {
+  board: Board,
+  scheduler: Scheduler,
+  threads: List<Thread>,
+  // For each thread, the lines of a higher priority. Only those need a bit in its mask.
+  maskable: List<Lines>,
+  // Each task has its own registers. A handler uses those of the task that it interrupts.
+  banks: List<Registers>,
+  // While no task is ready, this is still the last one that ran.
+  task: Size = 0,
+  nest: List<Nested> = [],
+  cycle: Int = 0,
+  is_halted: Bool = false,
+}
+
+pub fn run(program: Firmware, settings: Settings) -> Run {
+  var machine = Machine(program, settings)
+  while machine.cycle < settings.cycles and not machine.is_halted {
+    machine.step(program, settings.cycles) catch fault {
+      thread = machine.threads[machine.running()]
+      fail Crash { fault, context: thread.trail.context, pc: thread.pc }
+    }
+  }
+
+  Run { board: take machine.board, threads: take machine.threads, cycles: machine.cycle }
+}
+
+fn Machine.new(program: Firmware, settings: Settings) -> Machine {
+  var board = Board(program, settings.fill, settings.seed)
+  var threads = List<Thread>(), maskable = List<Lines>()
+  for context in program.contexts() {
+    pc = program.entry(context)
+    var trail = board.gauge.track(context, pc)
+    if context is :task(number) { trail.start(number, 0) }
+    threads.push(Thread { trail, pc })
+    level = if context is :handler(line) {
+      program.handlers[line].priority
+    } else {
+      lines.task_level
+    }
+
+    maskable.push(lines.first(program.handlers.size) & ~lines.up_to(program.priorities(), level))
+  }
+
+  Machine {
+    board,
+    scheduler: Scheduler(program, settings.seed),
+    threads,
+    maskable,
+    banks: List.filled(program.tasks.size, [0; 10]),
+  }
+}
+
+fn Machine.running(self) -> Size {
+  if @nest.last() is some(top) { top.thread } else { @task }
+}
+
+fn Machine.blocked(self) -> Lines {
+  mask = @threads[@running()].trail.mask
+  if @nest.last() is some(top) { mask | top.shut_out } else { mask }
+}
+
+// Decides what runs, and runs it until that might change.
+fn Machine.step(edit self, program: Firmware, last_cycle: Int) {
+  @scheduler.advance(@cycle)
+
+  // A task that masks any line is in a critical section, so no other task can take over.
+  can_switch = @nest.is_empty() and @threads[@task].trail.mask == 0
+  if can_switch and @scheduler.ready_task is some(task) { @task = task }
+  if @scheduler.accept_interrupt(@blocked()) is some(line) { @interrupt(program, line) }
+
+  until = min(@scheduler.next_event, last_cycle)
+  if @nest.is_empty() and @scheduler.ready_task is none {
+    @cycle = until
+    return
+  }
+
+  edit thread = @threads[@running()]
+  spent = processor.run(program.code, edit thread, edit @banks[@task], edit @board, until - @cycle)
+  thread.cycles += spent
+  @cycle += spent
+  instruction = program.code[thread.pc]
+  if @cycle < until and instruction.op is :system(op) {
+    thread.cycles += 1
+    @cycle += 1
+    @execute(op, instruction)
+  }
+}
+
+fn Machine.interrupt(edit self, program: Firmware, line: Line) {
+  thread = program.tasks.size + line
+  shut_out = @blocked() | ~@maskable[thread]
+  return_to = @threads[@running()].pc
+  @nest.push(Nested { thread, shut_out, return_to })
+
+  stack = program.interrupt_stack() else @task
+  @threads[thread].trail.start(stack, @board.memory.depth(stack))
+  @threads[thread].pc = program.handlers[line].entry
+}
+
+fn Machine.execute(edit self, op: SystemOp, instruction: Instruction) {
+  running = @running()
+  value = @banks[@task][instruction.c] +% instruction.value
+  mask = @threads[running].trail.mask
+  match op {
+    :enter => @enter()
+    :leave => return @leave()
+    :finish => return @finish()
+    :mask => @set_mask(mask | u16(value))
+    :unmask => @set_mask(mask & ~u16(value))
+    :setmask => @set_mask(u16.wrap(value))
+    :getmask => @banks[@task][instruction.a] = mask
+    :raise => @scheduler.raise(value)
+    :sleep => @scheduler.sleep(@stopping_task(), @cycle + value)
+    :wait => @scheduler.wait(@stopping_task())
+    :wake => @scheduler.wake(value, @cycle)
+    :halt => @is_halted = true
+  }
+
+  @threads[running].pc += 1
+}
+
+fn Machine.set_mask(edit self, wanted: Lines) {
+  running = @running()
+  mask = wanted & @maskable[running]
+  edit thread = @threads[running]
+  if mask == thread.trail.mask { return }
+  @board.gauge.change_mask(
+    edit thread.trail,
+    mask,
+    thread.pc,
+    @board.memory.depth(thread.trail.stack),
+  )
+}
+
+// Returns the running task, if it's allowed to give up the processor.
+fn Machine.stopping_task(self) -> Size {
+  if not @nest.is_empty() { fail Fault.handler_blocked }
+  if @threads[@task].trail.mask != 0 { fail Fault.stopped_while_masked }
+  @task
+}
+
+fn Machine.finish(edit self) {
+  processor.check_balanced(@threads[@task].trail, @board.memory)
+  @scheduler.end(@stopping_task())
+}
+
+fn Machine.enter(edit self) {
+  top = @nest.last() else panic("only an interrupt reaches `enter`")
+  edit thread = @threads[top.thread]
+  stack = thread.trail.stack
+  var depth = @board.memory.push(stack, processor.address_of(top.return_to))
+  for register in reverse 0..firmware.saved_registers {
+    depth = @board.memory.push(stack, @banks[@task][register])
+  }
+
+  @board.gauge.note_growth(edit thread.trail, thread.pc, thread.pc, depth)
+}
+
+fn Machine.leave(edit self) {
+  top = @nest.last() else panic("only a handler has `leave`")
+  processor.check_balanced(@threads[top.thread].trail, @board.memory)
+  @set_mask(0)
+
+  stack = @threads[top.thread].trail.stack
+  base = @board.memory.depth(stack) - firmware.entry_bytes
+  for register in 0..firmware.saved_registers {
+    @banks[@task][register] = @board.memory.pop(stack, base)
+  }
+
+  processor.check_return_address(@board.memory.pop(stack, base), top.return_to)
+  _ = @nest.pop()
+}
