@@ -10,7 +10,8 @@ import ./lines { Lines }
 pub data Peak { context: Context, mask: Lines, bytes: u32, pc: Pc, call: LinkId? = none }
 
 // `pc` is the frame's call of the next one, or for the last frame, where the peak was reached.
-pub data Frame { pc: Pc, bytes: u32, is_saved_registers: Bool = false }
+// It's none for the registers that the controller saves as it enters a handler.
+pub data Frame { pc: Pc?, bytes: u32 }
 
 // A call that was in progress at some peak. Peaks share the calls that they have in common, so
 // recording one costs no more than the calls that were made since the last.
@@ -125,9 +126,7 @@ pub fn Gauge.frames(self, peak: Peak) -> List<Frame> {
 
   saved = bytes_on_entry(peak.context)
   frames.push(Frame { pc, bytes: bytes_left - saved })
-  if saved > 0 {
-    frames.push(Frame { pc, bytes: saved, is_saved_registers: true })
-  }
+  if saved > 0 { frames.push(Frame { pc: none, bytes: saved }) }
 
   frames.reverse()
   frames

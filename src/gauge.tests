@@ -10,8 +10,8 @@ fn Gauge.call(edit self, edit trail: Trail, site: Pc, callee: Pc, depth_before: 
   @note_growth(edit trail, site, callee, depth_before + 4)
 }
 
-fn Gauge.listing(self, peak: Size) -> List<(Int, u32)> {
-  @frames(@peaks[peak]).map(frame => (Int(frame.pc), frame.bytes))
+fn Gauge.listing(self, peak: Size) -> List<(Pc?, u32)> {
+  @frames(@peaks[peak]).map(frame => (frame.pc, frame.bytes))
 }
 
 test "a peak keeps its calls after they've returned" {
@@ -43,5 +43,5 @@ test "a handler's peak leaves out what it interrupted" {
   trail.start(1, 100)
   gauge.call(edit trail, 5, 7, 120)
   expect gauge.peaks[0].bytes == 24 and gauge.reached(1) == 124
-  expect gauge.listing(0) == [(5, 20), (5, 0), (7, 4)]
+  expect gauge.listing(0) == [(none, 20), (5, 0), (7, 4)]
 }

@@ -1,0 +1,70 @@
+// Compares the gauge with the plain controller, on generated firmware.
+import ./assembler
+import ./gauge { Peak }
+import ./generated
+import ./machine { Settings }
+import ./plain { PlainFrame }
+import ./sizing
+
+fn masked_lines(peak: Peak) -> List<Int> {
+  List.filled_by(16, line => line).filter(line => ((peak.mask >> line) & 1) == 1)
+}
+
+test "peaks, frames, depths and worst cases match the plain controller's" (
+  seed: u64,
+  is_zero_fill: Bool,
+) {
+  set_time_limit(120s)
+  program = assembler.assemble(generated.firmware_text(seed))
+  settings = Settings { cycles: 600, seed, fill: if is_zero_fill { 0 } else { 0xa5 } }
+  run = machine.run(program, settings)
+  measured = run.board.gauge
+  model = plain.run(program, settings.cycles, seed, settings.fill)
+  expect run.cycles == model.cycle
+
+  expect measured.peaks.size == model.peaks.size
+  for peak in measured.peaks {
+    frames = model.peaks[(peak.context, masked_lines(peak))]
+    expect peak.bytes == plain.total(frames)
+    expect measured.frames(peak).map(frame => PlainFrame {
+      pc: frame.pc else program.entry(peak.context),
+      bytes: frame.bytes,
+    }) == frames
+  }
+
+  for stack, estimate in sizing.estimates(program, measured, 0) {
+    expect estimate.reached == model.reached[stack]
+    expect estimate.suggested == model.worst(stack) and estimate.suggested >= model.reached[stack]
+    for upper, peak in estimate.nest {
+      for lower in estimate.nest[..upper] {
+        expect model.priority(peak.context) > model.priority(lower.context)
+        expect peak.context is :handler(line) and not masked_lines(lower).has(line)
+      }
+    }
+  }
+}
+
+// The gauge sees each handler alone, and then the timers are swept to make the pileup happen.
+test "the worst case of one run is reached by another with unluckier timing" {
+  var deepest = 0
+  for low in 0..8 {
+    for high in 0..12 { deepest = max(deepest, pileup(low, high).reached) }
+  }
+
+  apart = pileup(30, 60)
+  expect apart.reached == 56 and apart.worst == 108 and deepest == 108
+}
+
+fn pileup(low: Int, high: Int) -> sizing.Estimate {
+  program = assembler.assemble(
+    """
+      task main priority 1 stack 0
+      reserve 16 | mask high | reserve 40 | release 40 | unmask high | release 16 | ret
+      interrupt low priority 1 every 1000 first {low}
+      reserve 16 | release 16 | ret
+      interrupt high priority 2 every 1000 first {high}
+      reserve 36 | release 36 | ret
+      """.replace("|", "\n")
+  )
+  sizing.estimates(program, machine.run(program, Settings { cycles: 99 }).board.gauge, 0)[0]
+}
