@@ -3,6 +3,7 @@ import ./assembler
 import ./gauge { Peak }
 import ./generated
 import ./machine { Settings }
+import ./paint
 import ./plain { PlainFrame }
 import ./sizing
 
@@ -41,6 +42,34 @@ test "peaks, frames, depths and worst cases match the plain controller's" (
         expect peak.context is :handler(line) and not masked_lines(lower).has(line)
       }
     }
+  }
+}
+
+test "the paint reading and its blind spots match the plain controller's" (
+  seed: u64,
+  is_zero_fill: Bool,
+) {
+  set_time_limit(120s)
+  program = assembler.assemble(generated.firmware_text(seed))
+  fill: u8 = if is_zero_fill { 0 } else { 0xa5 }
+  board = machine.run(program, Settings { cycles: 600, seed, fill }).board
+  model = plain.run(program, 600, seed, fill)
+  for stack in 0..program.stacks.size {
+    top = (stack + 2) * 65536
+    changed = model.ram.keys()
+      .filter(address => top - 65536 <= address < top and model.byte(address) != fill)
+    painted = top - (changed.min() else top)
+    hidden = model.growth.filter_map(((on, pc), depth) => if on == stack and depth > painted {
+      (pc, depth)
+    } else {
+      none
+    })
+
+    reading = paint.read(program, board, stack, fill)
+    expect reading.painted == painted
+    expect reading.blind_spots.map(spot => (Int(spot.pc), Int(spot.depth))).sorted()
+      == hidden.sorted()
+    expect (reading.blind_spots.first()?.depth else painted) == model.reached[stack]
   }
 }
 
