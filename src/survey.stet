@@ -1,0 +1,78 @@
+// Everything that one run says about the firmware's stacks, and whether they pass.
+import ./firmware { Context, Firmware, Pc }
+import ./gauge { Gauge }
+import ./machine { Settings }
+import ./paint { Reading }
+import ./sizing { Estimate, Percent }
+
+pub type Fit = overflowed | can_overflow | short_of_margin | fits
+
+pub data StackSurvey { name: Text, declared: Size, estimate: Estimate, paint: Reading }
+
+pub data Survey {
+  cycles: Int,
+  stacks: List<StackSurvey>,
+  measured: Gauge,
+  never_ran: List<Context>,
+  // The instructions that would have grown a stack, if they had run.
+  skipped: List<Pc>,
+}
+
+pub fn of(program: Firmware, settings: Settings, margin: Percent) -> Survey {
+  run = machine.run(program, settings)
+  var stacks = List<StackSurvey>()
+  for number, estimate in sizing.estimates(program, run.board.gauge, margin) {
+    stack = program.stacks[number]
+    reading = paint.read(program, run.board, number, settings.fill)
+    stacks.push(StackSurvey {
+      name: stack.name,
+      declared: stack.declared,
+      estimate,
+      paint: reading,
+    })
+  }
+
+  Survey {
+    cycles: run.cycles,
+    stacks,
+    never_ran: run.threads.filter(thread => thread.cycles == 0).map(thread => thread.trail.context),
+    skipped: skipped_growth(program, run.board.gauge),
+    measured: take run.board.gauge,
+  }
+}
+
+fn skipped_growth(program: Firmware, measured: Gauge) -> List<Pc> {
+  stacks = List.filled_by(program.stacks.size, stack => stack)
+  var skipped = List<Pc>()
+  for pc, instruction in program.code {
+    grows = instruction.op is :push | :reserve | :call
+    if grows and stacks.all(stack => measured.deepest_at(stack, pc) is none) { skipped.push(pc) }
+  }
+
+  skipped
+}
+
+pub fn StackSurvey.fit(self) -> Fit {
+  if @declared < @estimate.reached {
+    :overflowed
+  } else if @declared < @estimate.worst {
+    :can_overflow
+  } else if @declared < @estimate.suggested {
+    :short_of_margin
+  } else {
+    :fits
+  }
+}
+
+pub fn Survey.passes(self) -> Bool {
+  claim result
+    == (@never_ran.is_empty()
+      and every stack in @stacks { stack.declared >= stack.estimate.suggested })
+
+  // Firmware that overflowed a stack never passes.
+  claim if result {
+    every stack in @stacks { stack.declared >= stack.estimate.reached }
+  }
+
+  @never_ran.is_empty() and @stacks.all(stack => stack.fit() is :fits)
+}

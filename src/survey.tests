@@ -1,0 +1,35 @@
+import ./assembler
+
+fn surveyed(text: Str) -> Survey {
+  of(assembler.assemble(text.replace("|", "\n")), Settings { cycles: 200 }, 10)
+}
+
+// This reaches 40 bytes, and could reach 60. With its margin, it needs 68.
+fn with_stack(declared: Int) -> Survey {
+  surveyed(
+    "task a priority 1 stack {declared} | reserve 40 | release 40 | ret | interrupt h priority 1 every 99 | ret"
+  )
+}
+
+test "a stack fits once it has the suggested size" {
+  fits = [39, 40, 59, 60, 67, 68].map(declared => with_stack(declared).stacks[0].fit())
+  expect fits
+    == [:overflowed, :can_overflow, :can_overflow, :short_of_margin, :short_of_margin, :fits]
+  expect with_stack(68).passes() and not with_stack(67).passes()
+}
+
+test "a task or handler that never ran fails the survey" {
+  found = surveyed("""
+    task busy priority 2 stack 99 | spin: jump spin
+    task starved priority 1 stack 99 | ret
+    interrupt silent priority 1 | ret
+    """)
+  expect found.never_ran == [:task(1), :handler(0)] and not found.passes()
+}
+
+test "stack use that never ran is listed" {
+  found = surveyed(
+    "task a priority 1 stack 99 | reserve 0 | halt | call f | ret | func f | push 1 | pop r0 | ret"
+  )
+  expect found.skipped == [2, 4] and found.passes()
+}
