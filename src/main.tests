@@ -1,0 +1,123 @@
+// These tests run the real main on a simulated machine.
+import server/scenarios { CommandResult, run_command, write_file }
+import ./generated
+import ./plain
+
+const pump: [u8] = embed "../examples/pump.fw"
+const pump_report: [u8] = embed "../examples/pump.txt"
+
+fn with_tool(scene: fn()) { scenarios.run(main, autostart: false, scene) }
+
+// Statements are separated by `|`.
+fn gauge(text: Str, options: Str = "") -> CommandResult {
+  write_file("a.fw", text.replace("|", "\n"))
+  run_command("a.fw {options}")
+}
+
+test "the example's whole report" with scenarios {
+  with_tool(() => {
+    write_file("pump.fw", pump)
+    expect run_command("pump.fw")
+      == CommandResult { exit_code: 1, stdout: pump_report.utf8_lossy() }
+  })
+}
+
+test "a report leaves out its empty sections" with scenarios {
+  with_tool(() => {
+    expect gauge("task a priority 1 stack 8 | push 1 | halt") == CommandResult {
+      stdout: """
+        Ran 2 cycles with seed 1 and fill 0xa5. Sizes are in bytes.
+
+        stack  declared  painted  reached  worst  suggested
+        a             8        4        4      4          4  4 to spare
+
+        WORST CASES
+        a: 4 bytes, which this run reached
+              4  task a
+
+        PEAKS
+        task a: 4 bytes
+              4  a, line 2
+
+        PASS: every stack has its suggested size.
+
+        """,
+    }
+  })
+}
+
+test "each way to fail is explained" with scenarios {
+  with_tool(() => {
+    text = "task a priority 1 stack 8 | push 0 | push 0 | halt"
+    for (result, words) in [
+      (gauge(text, "--margin 50"), "short of the margin: add 4"),
+      (gauge(text.replace("stack 8", "stack 4")), "overflowed: add 4"),
+      (gauge("{text} | task b priority 1 stack 0 | ret"), "task b never ran"),
+    ] {
+      expect result.exit_code == 1 and result.stdout.contains(words)
+    }
+
+    expect gauge(text, "--fill 0").stdout
+      .contains("+8  a, line 3: holds the same value as the fill")
+  })
+}
+
+test "bad input and crashes print an error and no sizes" with scenarios {
+  with_tool(() => {
+    expect run_command("x")
+      == CommandResult { exit_code: 2, stderr: "headroom: x: no such file or folder\n" }
+    expect gauge("")
+      == CommandResult { exit_code: 2, stderr: "headroom: a.fw: the firmware has no task\n" }
+    expect gauge("task a priority 1 stack 8 | fly")
+      == CommandResult { exit_code: 2, stderr: "headroom: a.fw:2: there's no instruction `fly`\n" }
+    expect gauge("task a priority 1 stack 8 | call f | ret | func f | call f | ret")
+      == CommandResult {
+        exit_code: 3,
+        stderr: "headroom: a.fw:5: a crashed: the stack grew past 64 KiB\n",
+      }
+
+    expect gauge(
+      "task a priority 1 stack 8 | ret",
+      each("--cycles 0", "--fill 256", "--margin -1"),
+    ).exit_code == 2
+  })
+}
+
+fn number(word: Str?) -> Int { word?.to_int() else panic("the report has a number there") }
+
+// Returns the number in each heading of a section, and the total of the rows under it.
+fn headings_and_totals(printed: Str, section: Str) -> List<(Int, Int)> {
+  part = printed.split_text("\n\n").first_where(each => each.starts_with(section))
+    else panic("no {section}")
+  var found = List<(Int, Int)>()
+  for line in part.lines()[1..] {
+    if line.starts_with(" ") {
+      found[found.size - 1].1 += number(line.words().first())
+    } else {
+      found.push((number(line.cut(':').1?.words().first()), 0))
+    }
+  }
+
+  found
+}
+
+test "the printed sizes are the plain controller's, and the printed rows add up" (seed: u64)
+    with scenarios {
+  set_time_limit(120s)
+  text = generated.firmware_text(seed)
+  program = assembler.assemble(text)
+  model = plain.run(program, 500, seed, 0xa5)
+  with_tool(() => {
+    printed = gauge(text, "--cycles 500 --seed {seed}").stdout
+    for stack in 0..program.stacks.size {
+      columns = printed.lines()[3 + stack].words().list()
+      expect number(columns[3]) == model.reached[stack]
+      expect number(columns[4]) == model.worst(stack) and number(columns[5]) == model.worst(stack)
+    }
+
+    worst_cases = headings_and_totals(printed, "WORST CASES")
+    peaks = headings_and_totals(printed, "PEAKS")
+    expect worst_cases.size == program.stacks.size and peaks.size >= program.contexts().size
+    for (heading, total) in worst_cases + peaks { expect heading == total }
+  })
+}

@@ -1,0 +1,166 @@
+// Writes a survey out as text.
+import unicode { Align }
+import ./firmware { Context, Firmware, Pc }
+import ./gauge { Frame, Peak }
+import ./lines
+import ./machine { Settings }
+import ./survey { StackSurvey, Survey }
+
+pub fn text(program: Firmware, settings: Settings, found: Survey) -> Text {
+  heading = "Ran {found.cycles.with_commas()} cycles with seed {settings.seed} and fill 0x{settings.fill.hex(2)}. Sizes are in bytes.\n"
+  sections: List<Text> = [
+    heading,
+    sizes(found),
+    section("WORST CASES", found.stacks.map(stack => worst_case(program, stack))),
+    section("PEAKS", listed_peaks(program, found).map(peak => peak_frames(program, found, peak))),
+    section(
+      "WHERE PAINT FALLS SHORT",
+      found.stacks.filter_map(stack => paint_gaps(program, stack)),
+    ),
+    section("NOT MEASURED", unmeasured(program, found)),
+    verdict(found),
+  ]
+  sections.filter(part => not part.is_empty()).join("\n")
+}
+
+fn section(title: Str, entries: [Text]) -> Text {
+  if entries.is_empty() { "" } else { "{title}\n{entries.join("")}" }
+}
+
+// Lines up rows that begin with a number of bytes.
+fn byte_rows(rows: [List<Text>]) -> Text {
+  unicode.format_table(rows.map(row => [row[0].pad_start(7)] + row[1..]), [:right])
+}
+
+fn sizes(found: Survey) -> Text {
+  var rows: List<List<Text>> = [["stack", "declared", "painted", "reached", "worst", "suggested"]]
+  for stack in found.stacks {
+    estimate = stack.estimate
+    rows.push([
+      stack.name,
+      "{stack.declared}",
+      "{stack.paint.painted}",
+      "{estimate.reached}",
+      "{estimate.worst}",
+      "{estimate.suggested}",
+      advice(stack),
+    ])
+  }
+
+  unicode.format_table(rows, [:left, :right, :right, :right, :right, :right])
+}
+
+fn advice(stack: StackSurvey) -> Text {
+  missing = stack.estimate.suggested - stack.declared
+  match stack.fit() {
+    :overflowed => "overflowed: add {missing}"
+    :can_overflow => "can overflow: add {missing}"
+    :short_of_margin => "short of the margin: add {missing}"
+    :fits => "{-missing} to spare"
+  }
+}
+
+fn title(program: Firmware, context: Context) -> Text {
+  match context {
+    :task(_) => "task {program.name(context)}"
+    :handler(line) =>
+      "interrupt {program.name(context)} (priority {program.handlers[line].priority})"
+  }
+}
+
+fn peak_title(program: Firmware, peak: Peak) -> Text {
+  var masked = List<Str>()
+  for line, handler in program.handlers {
+    if lines.has(peak.mask, line) { masked.push(handler.name) }
+  }
+
+  name = title(program, peak.context)
+  if masked.is_empty() { name } else { "{name}, masking {masked.join(" ")}" }
+}
+
+fn worst_case(program: Firmware, stack: StackSurvey) -> Text {
+  estimate = stack.estimate
+  outcome = if estimate.worst > estimate.reached {
+    "a pileup that this run never produced"
+  } else {
+    "which this run reached"
+  }
+
+  rows: List<List<Text>> = estimate.nest.map(peak => ["{peak.bytes}", peak_title(program, peak)])
+  "{stack.name}: {estimate.worst} bytes, {outcome}\n{byte_rows(rows)}"
+}
+
+// Each task's and handler's highest peak, and any other of its peaks that's in a worst case.
+fn listed_peaks(program: Firmware, found: Survey) -> List<Peak> {
+  var listed = List<Peak>()
+  for context in program.contexts() {
+    own = found.measured.peaks.filter(peak => peak.context == context)
+    listed.push(own.max_by(peak => peak.bytes) else panic("everything has a peak"))
+    for stack in found.stacks {
+      if stack.estimate.nest.first_where(peak => peak.context == context) is some(peak) {
+        listed.push_unique(peak)
+      }
+    }
+  }
+
+  listed
+}
+
+// Equal frames in a row, as from recursion, share a line.
+fn peak_frames(program: Firmware, found: Survey, peak: Peak) -> Text {
+  frames = found.measured.frames(peak)
+  var rows = List<List<Text>>()
+  for repeats in frames.chunks_by(frame => frame) {
+    frame = repeats[0]
+    place = if frame.pc is some(pc) { place_of(program, pc) } else { "saved registers" }
+    count = if repeats.size > 1 { " ({repeats.size} frames of {frame.bytes})" } else { "" }
+    rows.push(["{repeats.size * frame.bytes}", place + count])
+  }
+
+  "{peak_title(program, peak)}: {peak.bytes} bytes\n{byte_rows(rows)}"
+}
+
+fn place_of(program: Firmware, pc: Pc) -> Text {
+  origin = program.origins[pc]
+  "{origin.routine}, line {origin.line}"
+}
+
+fn paint_gaps(program: Firmware, stack: StackSurvey) -> Text? {
+  painted = stack.paint.painted
+  estimate = stack.estimate
+  if painted == estimate.worst { return none }
+
+  var rows: List<List<Text>> = stack.paint.blind_spots.map(spot => {
+    ["+{spot.depth - painted}", "{place_of(program, spot.pc)}: {spot.cause.explanation}"]
+  })
+
+  if estimate.worst > estimate.reached {
+    rows.insert(0, ["+{estimate.worst - painted}", "the worst case, which never happened"])
+  }
+
+  "{stack.name}: paint shows {painted} bytes\n{byte_rows(rows)}"
+}
+
+fn unmeasured(program: Firmware, found: Survey) -> List<Text> {
+  var entries = found.never_ran.map(context => "{title(program, context)} never ran\n")
+  for group in found.skipped.chunks_by(pc => program.origins[pc].routine[..]) {
+    numbers = group.map(pc => "{program.origins[pc].line}")
+    noun = if group.size == 1 { "line" } else { "lines" }
+    entries.push(
+      "{program.origins[group[0]].routine}: stack use at {noun} {numbers.join(", ")} never ran\n"
+    )
+  }
+
+  entries
+}
+
+fn verdict(found: Survey) -> Text {
+  if found.passes() { return "PASS: every stack has its suggested size.\n" }
+
+  var reasons = List<Text>()
+  small: List<Text> =
+    found.stacks.filter(stack => stack.fit() is not :fits).map(stack => stack.name)
+  if not small.is_empty() { reasons.push("too little stack for {small.join(", ")}") }
+  if not found.never_ran.is_empty() { reasons.push("not every task and handler ran") }
+  "FAIL: {reasons.join("; ")}.\n"
+}
