@@ -13,14 +13,15 @@ pub data Peak { context: Context, mask: Lines, bytes: u32, pc: Pc, call: LinkId?
 // It's none for the registers that the controller saves as it enters a handler.
 pub data Frame { pc: Pc?, bytes: u32 }
 
-// A call that was in progress at some peak. Peaks share the calls that they have in common, so
-// recording one costs no more than the calls that were made since the last.
+// A call that was in progress at some peak. Each chain of calls is stored once, so recording a peak
+// costs no more than the calls that were made since the last.
 pub type LinkId = index of Gauge.links
 data Link { caller: LinkId?, site: Pc, bytes_before: u32 }
 
 pub type Gauge {
   pub readonly peaks: List<Peak> = [],
   links: List<Link> = [],
+  link_ids: Map<Link, LinkId> = Map(),
   code_size: Size,
   // A row for each stack, which has each instruction's deepest depth, or `not_run`.
   deepest: List<i32>,
@@ -103,12 +104,19 @@ fn Gauge.record_peak(edit self, edit trail: Trail, pc: Pc, depth: u32) {
 
   var caller: LinkId? = if linked > 0 { trail.calls[linked - 1].link } else { none }
   for edit call in trail.calls[linked..] {
-    @links.push(Link { caller, site: call.site, bytes_before: call.depth_before - trail.base })
-    caller = LinkId.at(@links, @links.size - 1)
+    caller = @id_of(Link { caller, site: call.site, bytes_before: call.depth_before - trail.base })
     call.link = caller
   }
 
   @peaks[trail.peak] = Peak { ..@peaks[trail.peak], bytes: depth - trail.base, pc, call: caller }
+}
+
+fn Gauge.id_of(edit self, link: Link) -> LinkId {
+  if @link_ids.get(link) is some(id) { return id }
+  @links.push(link)
+  id = LinkId.at(@links, @links.size - 1)
+  @link_ids[link] = id
+  id
 }
 
 // Returns the frames behind a peak, outermost first. A function's includes its return address.

@@ -45,3 +45,14 @@ test "a handler's peak leaves out what it interrupted" {
   expect gauge.peaks[0].bytes == 24 and gauge.reached(1) == 124
   expect gauge.listing(0) == [(none, 20), (5, 0), (7, 4)]
 }
+
+test "peaks with the same calls share them" {
+  var gauge = new_gauge(), trail = gauge.track(:task(0), 0)
+  for depth in [8, 12, 16] {
+    gauge.call(edit trail, 1, 5, 0)
+    gauge.note_growth(edit trail, 5, 5, u32(depth))
+    _ = trail.pop_call()
+  }
+
+  expect gauge.listing(0) == [(1, 0), (5, 16)] and gauge.links.size == 1
+}
