@@ -14,3 +14,14 @@
 4. The frames listed for a peak add up to its exact byte count.
 5. Wherever a stack went deeper than its fill pattern shows, the report names the place.
 6. Firmware that crashes gets an error with its line, and never a set of sizes.
+
+## Other rules
+- The worst case assumes that any interrupt can arrive wherever it's allowed in, whatever its timer
+  says, and even if only `raise` triggers it.
+- A task's mask doesn't lower a shared interrupt stack's worst case, since every task starts unmasked.
+- A task or handler has a peak for each mask that it used. The report gives the frames of its
+  highest, and of any other that's part of a worst case. Equal frames in a row share a line.
+- A function's frame includes its return address.
+- Paint is read to the byte, over the whole 64 KiB and not just the declared size. Each `+N` in that
+  section is how far one place goes beyond the reading, so they don't add up.
+- The same firmware and options always give the same report.
