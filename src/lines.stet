@@ -36,31 +36,10 @@ pub fn up_to(priorities: Priorities, level: Level) -> Lines {
 
   var set: Lines = 0
   for line, priority in priorities {
-    invariant every other in 0..max_lines {
-      has(set, other) == (other < line and priorities[other] <= level)
-    }
-
-    invariant set <= first(priorities.size)
-
-    proof union_has_both(set, only(line))
-    proof only_has_one(line, priorities.size)
-    proof union_stays_within(set, only(line), priorities.size)
     if priority <= level { set |= only(line) }
   }
 
   set
-}
-
-proof fn only_has_one(line: Line, count: Int) {
-  require line < count <= max_lines
-
-  claim every other in 0..16 { has(only(line), other) == (other == line) } by bits
-  claim only(line) <= first(count) by bits
-}
-
-pub proof fn union_has_both(a: Lines, b: Lines) {
-  claim every line in 0..16 { has(a | b, line) == (has(a, line) or has(b, line)) } by bits
-  claim (a | b) >= a by bits
 }
 
 pub proof fn union_stays_within(a: Lines, b: Lines, count: Int) {

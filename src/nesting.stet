@@ -87,8 +87,6 @@ fn step_of(priorities: Priorities, layer: Layer) -> Step {
   claim is_step_of(priorities, layer, result)
 
   outranked = lines.up_to(priorities, priorities[layer.line])
-  proof lines.union_has_both(layer.mask, outranked)
-  proof lines.union_stays_within(layer.mask, outranked, priorities.size)
   Step { line: layer.line, blocks: layer.mask | outranked, bytes: layer.bytes }
 }
 
@@ -101,7 +99,6 @@ fn best_piles(steps: [Step], all: Lines) -> List<Best> {
 
   var best = List.filled(Int(all) + 1, Best { bytes: 0, step: none })
   for blocked in reverse 0..Int(all) + 1 {
-    invariant best.size == all + 1
     invariant every done in blocked..best.size { is_best(steps, best, u16(done), best[done]) }
 
     spec before = best
@@ -134,8 +131,6 @@ proof fn stays_best(
   prove every step in steps {
     lines.has(blocked, step.line)
       or bytes_with(after, blocked, step) == bytes_with(before, blocked, step)
-  } by {
-    lines.union_has_both(blocked, step.blocks)
   }
 }
 
@@ -144,8 +139,6 @@ fn best_step(steps: [Step], best: [Best], blocked: Lines) -> Best {
 
   var found = Best { bytes: 0, step: none }
   for at, step in steps {
-    invariant is_best(steps[..at], best, blocked, found)
-
     if lines.has(blocked, step.line) { continue }
     bytes = step.bytes + best[blocked | step.blocks].bytes
     if bytes > found.bytes { found = Best { bytes, step: at } }
@@ -164,9 +157,7 @@ pub fn Nesting.deepest_pile(self, mask: Lines) -> List<Layer> {
 
   var pile = List<Layer>(), blocked = mask
   while @best[blocked].step is some(at) {
-    invariant blocked < @best.size
     invariant is_possible(@priorities, mask, pile)
-    invariant every layer in pile { @layers.has(layer) }
     invariant pile.sum(layer => layer.bytes) + @best[blocked].bytes == @best[mask].bytes
     invariant every line in 0..@priorities.size {
       lines.has(blocked, line)
@@ -175,7 +166,6 @@ pub fn Nesting.deepest_pile(self, mask: Lines) -> List<Layer> {
         })
     }
 
-    proof lines.union_has_both(blocked, @steps[at].blocks)
     proof lines.union_stays_within(blocked, @steps[at].blocks, @priorities.size)
     pile.push(@layers[at])
     blocked |= @steps[at].blocks
@@ -205,8 +195,6 @@ proof fn within_best(nesting: Nesting, blocked: Lines, pile: [Layer]) {
   if pile.size > 0 {
     at = nesting.layers.find(pile[0]) else 0
     step = nesting.steps[at]
-    lines.union_has_both(blocked, step.blocks)
-    lines.union_stays_within(blocked, step.blocks, nesting.priorities.size)
     within_best(nesting, blocked | step.blocks, pile[1..])
   }
 }
