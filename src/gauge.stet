@@ -2,7 +2,6 @@
 //
 // A depth is counted in bytes from the top of a stack. A peak's bytes are only those of its own
 // task or handler, without whatever that interrupted.
-import hint
 import ./firmware { Context, Firmware, Pc }
 import ./lines { Lines }
 
@@ -98,7 +97,6 @@ pub fn Gauge.change_mask(edit self, edit trail: Trail, mask: Lines, pc: Pc, dept
 }
 
 fn Gauge.record_peak(edit self, edit trail: Trail, pc: Pc, depth: u32) {
-  hint.no_inline()
   var linked = trail.calls.size
   while linked > 0 and trail.calls[linked - 1].link is none { linked -= 1 }
 
