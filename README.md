@@ -36,8 +36,8 @@ shrink a stack. [CONTROLLER.md](CONTROLLER.md) says how to write firmware.
 | 3 | The firmware crashed |
 | 4 | The report couldn't be written |
 
-Busy firmware runs at 150 to 250 million cycles a second. Combining the peaks is instant, unless
-there are tens of thousands of different masks: the most that the controller allows takes 15 s.
+Busy firmware runs at 100 to 250 million cycles a second. Combining the peaks is instant, unless
+there are tens of thousands of different masks: the most that the controller allows takes about 20 s.
 
 ## What's proved
 - In the pile of handlers that's found for a task's mask, each has a higher priority than all that
