@@ -106,7 +106,7 @@ test "the printed sizes are the plain controller's, and the printed rows add up"
   set_time_limit(120s)
   text = generated.firmware_text(seed)
   program = assembler.assemble(text)
-  model = plain.run(program, 500, seed, 0xa5)
+  model = plain.run(text, 500, seed, 0xa5)
   with_tool(() => {
     printed = gauge(text, "--cycles 500 --seed {seed}").stdout
     for stack in 0..program.stacks.size {

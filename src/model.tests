@@ -16,11 +16,12 @@ test "peaks, frames, depths and worst cases match the plain controller's" (
   is_zero_fill: Bool,
 ) {
   set_time_limit(120s)
-  program = assembler.assemble(generated.firmware_text(seed))
+  text = generated.firmware_text(seed)
+  program = assembler.assemble(text)
   settings = Settings { cycles: 600, seed, fill: if is_zero_fill { 0 } else { 0xa5 } }
   run = machine.run(program, settings)
   measured = run.board.gauge
-  model = plain.run(program, settings.cycles, seed, settings.fill)
+  model = plain.run(text, settings.cycles, seed, settings.fill)
   expect run.cycles == model.cycle
 
   expect measured.peaks.size == model.peaks.size
@@ -50,10 +51,11 @@ test "the paint reading and its blind spots match the plain controller's" (
   is_zero_fill: Bool,
 ) {
   set_time_limit(120s)
-  program = assembler.assemble(generated.firmware_text(seed))
+  text = generated.firmware_text(seed)
+  program = assembler.assemble(text)
   fill: u8 = if is_zero_fill { 0 } else { 0xa5 }
   board = machine.run(program, Settings { cycles: 600, seed, fill }).board
-  model = plain.run(program, 600, seed, fill)
+  model = plain.run(text, 600, seed, fill)
   for stack in 0..program.stacks.size {
     top = (stack + 2) * 65536
     changed = model.ram.keys()

@@ -1,7 +1,9 @@
 // A slow, obvious controller to test the real one against. It decides everything afresh at each
-// cycle, and counts each frame's bytes as they're pushed. It only runs firmware that doesn't crash.
+// cycle, and counts each frame's bytes as they're pushed. It reads the source for itself, so it
+// shares no code with the real one. It only runs firmware that doesn't crash.
 import random { Rng }
-import ./firmware { Context, Firmware, Instruction, SystemOp }
+import ./firmware { Context }
+import ./listing { Listing, code_start, position_of }
 
 // `pc` is the frame's latest instruction. A handler's first frame is its saved registers.
 pub data PlainFrame { pc: Int, bytes: Int }
@@ -17,7 +19,7 @@ data PlainTask {
 }
 
 pub data Plain {
-  program: Firmware,
+  program: Listing,
   fill: u8,
   tasks: List<PlainTask>,
   current: Int = 0,
@@ -36,7 +38,8 @@ pub data Plain {
   growth: Map<(Int, Int), Int> = Map(),
 }
 
-pub fn run(program: Firmware, cycles: Int, seed: u64, fill: u8) -> Plain {
+pub fn run(text: Str, cycles: Int, seed: u64, fill: u8) -> Plain {
+  program = listing.read(text)
   var plain = Plain {
     program,
     fill,
@@ -44,7 +47,7 @@ pub fn run(program: Firmware, cycles: Int, seed: u64, fill: u8) -> Plain {
       pc = program.tasks[number].entry
       PlainTask { live: Live { context: :task(number), pc, frames: [PlainFrame { pc, bytes: 0 }] } }
     }),
-    due: program.handlers.map(handler => handler.timer.map(timer => Int(timer.first))),
+    due: program.handlers.map(handler => handler.timer?.first),
     streams: List.filled_by(program.handlers.size + 1, index => random.stream(seed, index)),
     depths: List.filled(program.stacks.size, 0),
     reached: List.filled(program.stacks.size, 0),
@@ -110,13 +113,13 @@ fn Plain.tick(edit self) {
     _ = @pending.swap_remove(line)
     return_to = @live().pc
     @handlers.push(@entered(line))
-    @push(u32(0x0800_0000 + return_to))
+    @push(u32(code_start + return_to))
     for register in [3, 2, 1, 0] { @push(@tasks[@current].registers[register]) }
     @live().frames[1].bytes = 0
     @live().pc += 1
     @observe()
   } else if not @handlers.is_empty() or ready.has(@current) {
-    @execute(@program.code[@live().pc])
+    @execute()
     @observe()
   }
 }
@@ -163,103 +166,142 @@ fn Plain.pop(edit self) -> u32 {
   @word(@sp() - 4)
 }
 
-fn Plain.register(self, number: Int) -> u32 {
-  if number == 9 {
-    0
-  } else if number == 8 {
-    u32(@sp())
-  } else {
-    @tasks[@current].registers[number]
+const register_names: List<Text> = ["r0", "r1", "r2", "r3", "r4", "r5", "r6", "r7"]
+
+// Adds up registers, names and numbers, as in `buffer + r1 - 4`.
+fn Plain.value(self, words: [Text]) -> Int {
+  var sum = 0
+  for at, word in words {
+    if word is "+" | "-" { continue }
+    term = if register_names.find(word) is some(number) {
+      Int(@tasks[@current].registers[number])
+    } else if word == "sp" {
+      @sp()
+    } else {
+      @program.values.get(word) else listing.number(word)
+    }
+
+    sum += if at > 0 and words[at - 1] == "-" { -term } else { term }
   }
+
+  sum.floor_mod(1 << 32)
 }
 
-fn Plain.set(edit self, register: Int, value: i128) {
-  @tasks[@current].registers[register] = u32.wrap(value)
+fn Plain.set(edit self, register: Str, value: i128) {
+  number = register_names.find(register) else panic("`{register}` isn't a register")
+  @tasks[@current].registers[number] = u32.wrap(value)
 }
 
-fn Plain.execute(edit self, instruction: Instruction) {
-  a = instruction.a
-  left = i128(@register(instruction.b))
-  value = Int(@register(instruction.c) +% instruction.value)
+fn Plain.execute(edit self) {
+  line = copy @program.code[@live().pc]
+  words = line.words
   @frame().pc = @live().pc
   @live().pc += 1
-  match instruction.op {
-    :mov => @set(a, value)
-    :add => @set(a, left + value)
-    :sub => @set(a, left - value)
-    :mul => @set(a, left * value)
-    :div => @set(a, left / value)
-    :rem => @set(a, left % value)
-    :bit_and => @set(a, left & value)
-    :bit_or => @set(a, left | value)
-    :bit_xor => @set(a, left ^ value)
-    :shl => @set(a, left << min(value, 32))
-    :shr => @set(a, left >> min(value, 32))
-    :load => @set(a, @word(value))
-    :loadb => @set(a, @byte(value))
-    :store => @write(value, @register(a))
-    :storeb => @ram[value] = u8.wrap(@register(a))
-    :input => @set(a, @streams[0].next())
-    :jump => @live().pc = instruction.target
-    :beq => if left == value { @live().pc = instruction.target }
-    :bne => if left != value { @live().pc = instruction.target }
-    :blt => if left < value { @live().pc = instruction.target }
-    :bge => if left >= value { @live().pc = instruction.target }
-    :push => @push(u32(value))
-    :pop => @set(a, @pop())
-    :reserve => @grow(value)
-    :release => if value > 0 { @grow(-value) }
-    :call => {
-      @push(u32(0x0800_0000 + @live().pc))
-      @frame().bytes -= 4  // The return address belongs to the callee.
-      @live().pc = value - 0x0800_0000
-      @live().frames.push(PlainFrame { pc: @live().pc, bytes: 4 })
+  match words[0] {
+    "mov" => @set(words[1], @value(words[2..]))
+    "load" => @set(words[1], @word(@value(words[2..])))
+    "loadb" => @set(words[1], @byte(@value(words[2..])))
+    "store" => @write(@value(words[2..]), u32(@value(words[1..2])))
+    "storeb" => @ram[@value(words[2..])] = u8.wrap(@value(words[1..2]))
+    "input" => @set(words[1], @streams[0].next())
+    "jump" | "beq" | "bne" | "blt" | "bge" => if @is_taken(words) {
+      @live().pc = @program.labels[(line.routine, words[words.size - 1])]
     }
-    :ret => {
-      return_address = Int(@pop())
-      @live().pc = return_address - 0x0800_0000
-      _ = @live().frames.pop()
-    }
-    :system(op) => @execute_system(op, a, value)
+    "push" => @push(u32(@value(words[1..])))
+    "pop" => @set(words[1], @pop())
+    "reserve" => @grow(@value(words[1..]))
+    "release" => if @value(words[1..]) > 0 { @grow(-@value(words[1..])) }
+    "call" => @call(@value(words[1..]))
+    "ret" => @leave_routine()
+    "mask" => @set_masked(@live().masked.keys() + @named_lines(words[1..]))
+    "unmask" =>
+      @set_masked(@live().masked.keys().filter(each => not @named_lines(words[1..]).has(each)))
+    "setmask" => @set_masked(@all_lines().filter(each => ((@value(words[1..]) >> each) & 1) == 1))
+    "getmask" => @set(words[1], @live().masked.keys().sum(each => 1 << each))
+    "raise" => @pending.add(position_of(@program.handlers, words[1]))
+    "sleep" => @tasks[@current].ready = @cycle + @value(words[1..])
+    "wait" => @wait()
+    "wake" => @wake(position_of(@program.tasks, words[1]))
+    "halt" => @is_halted = true
+    else => @set(words[1], arithmetic(words[0], @value(words[2..3]), @value(words[3..])))
   }
 }
 
-fn Plain.execute_system(edit self, op: SystemOp, a: Int, value: Int) {
-  named = Set.of(List.filled_by(@program.handlers.size, line => line).filter(line => {
-    ((value >> line) & 1) == 1 and @priority(:handler(line)) > @priority(@live().context)
-  }))
+fn arithmetic(name: Str, left: i128, right: Int) -> i128 {
+  match name {
+    "add" => left + right
+    "sub" => left - right
+    "mul" => left * right
+    "div" => left / right
+    "rem" => left % right
+    "and" => left & right
+    "or" => left | right
+    "xor" => left ^ right
+    "shl" => left << min(right, 32)
+    "shr" => left >> min(right, 32)
+    else => panic("there's no instruction `{name}`")
+  }
+}
 
-  match op {
-    :enter => panic("`tick` enters a handler")
-    :leave => {
-      for register in 0..4 { @set(register, @pop()) }
-      _ = @pop()
-      _ = @handlers.pop()
-    }
-    :finish => @tasks[@current].ready = none
-    :mask => @live().masked = @live().masked.union(named)
-    :unmask => @live().masked = @live().masked.difference(named)
-    :setmask => @live().masked = named
-    :getmask => @set(a, @live().masked.keys().sum(line => 1 << line))
-    :raise => @pending.add(value)
-    :sleep => @tasks[@current].ready = @cycle + value
-    :wait => {
-      edit task = @tasks[@current]
-      if task.is_woken {
-        task.is_woken = false
-      } else {
-        (task.ready, task.is_waiting) = (none, true)
-      }
-    }
-    :wake => {
-      edit task = @tasks[value]
-      if task.is_waiting {
-        (task.ready, task.is_waiting) = (@cycle, false)
-      } else {
-        task.is_woken = true
-      }
-    }
-    :halt => @is_halted = true
+fn Plain.is_taken(self, words: [Text]) -> Bool {
+  if words[0] == "jump" { return true }
+  (left, right) = (@value(words[1..2]), @value(words[2..words.size - 1]))
+  match words[0] {
+    "beq" => left == right
+    "bne" => left != right
+    "blt" => left < right
+    else => left >= right
+  }
+}
+
+fn Plain.call(edit self, address: Int) {
+  @push(u32(code_start + @live().pc))
+  @frame().bytes -= 4  // The return address belongs to the callee.
+  @live().pc = address - code_start
+  @live().frames.push(PlainFrame { pc: @live().pc, bytes: 4 })
+}
+
+fn Plain.leave_routine(edit self) {
+  is_in_handler = not @handlers.is_empty()
+  if @live().frames.size > if is_in_handler { 2 } else { 1 } {
+    return_address = Int(@pop())
+    @live().pc = return_address - code_start
+    _ = @live().frames.pop()
+  } else if is_in_handler {
+    for register in register_names[..4] { @set(register, @pop()) }
+    _ = @pop()
+    _ = @handlers.pop()
+  } else {
+    @tasks[@current].ready = none
+  }
+}
+
+fn Plain.all_lines(self) -> List<Int> { List.filled_by(@program.handlers.size, line => line) }
+
+fn Plain.named_lines(self, words: [Text]) -> List<Int> {
+  @all_lines().filter(line => match words {
+    ["all"] => true
+    ["upto", priority] => @program.handlers[line].priority <= listing.number(priority)
+    else => words.has(@program.handlers[line].name)
+  })
+}
+
+fn Plain.set_masked(edit self, wanted: [Int]) {
+  masked = Set.of(wanted.filter(line => @priority(:handler(line)) > @priority(@live().context)))
+  @live().masked = masked
+}
+
+fn Plain.wait(edit self) {
+  edit task = @tasks[@current]
+  if task.is_woken { task.is_woken = false } else { (task.ready, task.is_waiting) = (none, true) }
+}
+
+fn Plain.wake(edit self, number: Int) {
+  edit task = @tasks[number]
+  if task.is_waiting {
+    (task.ready, task.is_waiting) = (@cycle, false)
+  } else {
+    task.is_woken = true
   }
 }
 
