@@ -1,14 +1,30 @@
-// Writes random firmware that doesn't crash, with busy timers and many changes of mask.
+// Writes random firmware that doesn't crash. It has busy timers, many changes of mask, loops,
+// recursion, and every instruction and declaration.
 import random { Rng }
 
-type Writer { rng: Rng, tasks: Int, handlers: Int, text: Text = "", labels: Int = 0 }
+type Writer {
+  rng: Rng,
+  tasks: Int,
+  handlers: Int,
+  top_priority: Int,
+  text: Text = "",
+  labels: Int = 0,
+}
 
 const functions = 3
 
 pub fn firmware_text(seed: u64) -> Text {
   var rng = random.new(seed)
-  var writer = Writer { tasks: rng.between(1, 3), handlers: rng.between(0, 5), rng }
-  if writer.rng.chance(0.3) { writer.say("interrupt_stack 128") }
+  is_large = rng.chance(0.2)
+  var writer = Writer {
+    tasks: rng.between(1, if is_large { 16 } else { 3 }),
+    handlers: if is_large { min(rng.between(6, 20), 16) } else { rng.between(0, 5) },
+    top_priority: if is_large { rng.between(3, 255) } else { 3 },
+    rng,
+  }
+
+  writer.say("data flag 1 | data cells 32 | const stride 4")
+  if writer.rng.chance(0.3) { writer.say("interrupt_stack {writer.rng.below(400)}") }
   for number in 0..writer.tasks { writer.task(number) }
   for line in 0..writer.handlers { writer.handler(line) }
   for number in 0..functions {
@@ -17,75 +33,150 @@ pub fn firmware_text(seed: u64) -> Text {
     writer.say("ret")
   }
 
+  // This recurses r0 times, which leaves equal frames in a row.
+  writer.say("func descend | beq r0, 0, done | push r0")
+  writer.block(functions, 1)
+  writer.say("load r0, [sp] | sub r0, r0, 1 | call descend | pop r0 | done: ret")
   writer.text
 }
 
 fn Writer.say(edit self, statements: Str) { @text.add("{statements.replace(" | ", "\n")}\n") }
 
+fn Writer.pick(edit self, choices: Str) -> Text {
+  words = choices.words().list()
+  words[@rng.below(words.size)]
+}
+
+fn Writer.label(edit self) -> Text {
+  @labels += 1
+  "label{@labels}"
+}
+
 fn Writer.task(edit self, number: Int) {
-  @say("task t{number} priority {@rng.between(1, 2)} stack {@rng.below(200)} | top:")
-  @block(0, 3)
+  @say("task t{number} priority {@rng.between(1, 2)} stack {@rng.below(600)} | top:")
+  @block(0, if @tasks > 3 { 1 } else { 3 })
   @say("unmask all")
   @say(match @rng.below(8) {
     0 => "ret"
     1 => "wait | jump top"
     2 => "sleep 200 | halt"
+    3 => "sleep 0 | jump top"
     else => "sleep {@rng.below(90)} | jump top"
   })
 }
 
 fn Writer.handler(edit self, line: Int) {
-  period = @rng.between(30, 200)
-  timer = if @rng.chance(0.8) {
-    " every {period}..{period + @rng.below(40)} first {@rng.below(99)}"
-  } else {
-    ""
-  }
-
-  @say("interrupt h{line} priority {@rng.between(1, 3)}{timer}")
-  @block(1, 2)
+  // The more handlers there are, the less often each comes, so that most of them get a turn.
+  period = @rng.between(10, 60) * (@handlers + 2)
+  longest = if @rng.chance(0.7) { "..{period + @rng.below(40)}" } else { "" }
+  first = if @rng.chance(0.7) { " first {@rng.below(period)}" } else { "" }
+  timer = if @rng.chance(0.9) { " every {period}{longest}{first}" } else { "" }
+  @say("interrupt h{line} priority {@rng.between(1, @top_priority)}{timer}  ; line {line}")
+  @block(if @handlers > 5 { functions - 1 } else { 1 }, 2)
   @say("ret")
 }
 
 fn Writer.some_lines(edit self) -> Text {
   if @handlers == 0 or @rng.chance(0.2) { return "all" }
-  if @rng.chance(0.2) { "upto {@rng.between(1, 3)}" } else { "h{@rng.below(@handlers)}" }
+  if @rng.chance(0.25) { return "upto {@rng.between(1, @top_priority)}" }
+  var names = "h{@rng.below(@handlers)}"
+  while @rng.chance(0.3) { names.add(", h{@rng.below(@handlers)}") }
+  names
 }
 
-// A block leaves the stack as it found it, and only calls functions from `first_callee` on.
+fn Writer.some_value(edit self) -> Text {
+  match @rng.below(4) {
+    0 => "r{@rng.below(8)}"
+    1 => "{@rng.below(40)}"
+    2 => "r{@rng.below(8)} - stride + 0x{@rng.below(256).hex(2)}"
+    else => @pick("sp -1 0xa5a5a5a5 0x12a5 flag f0")
+  }
+}
+
+// A block leaves the stack as it found it. It calls the functions from `first_callee` on freely,
+// and the others only now and then, so that its recursion tends to end.
 fn Writer.block(edit self, first_callee: Int, depth: Int) {
   if depth == 0 { return }
   for _ in 0..@rng.between(1, 3) {
-    (before, after) = @construct(first_callee)
+    (before, after) = match @rng.below(10) {
+      0..=2 => @stack_use()
+      3..=4 => @masking()
+      5..=6 => (@call(first_callee), "")
+      7 => @branch()
+      8 => (@signal(), "")
+      else => (@computation(), "")
+    }
+
     @say(before)
     if after != "" { @block(first_callee, depth - 1) }
     @say(after)
   }
 }
 
-// Returns what goes before and after an inner block.
-fn Writer.construct(edit self, first_callee: Int) -> (Text, Text) {
+// This and the next two return what goes before and after an inner block.
+fn Writer.stack_use(edit self) -> (Text, Text) {
   bytes = 4 * @rng.between(1, 12)
-  match @rng.below(11) {
+  match @rng.below(6) {
     0 => ("reserve {bytes}", "release {bytes}")
     1 => (
       "reserve {bytes} | storeb r{@rng.below(4)}, [sp + {@rng.below(bytes)}]",
       "release {bytes}",
     )
     2 => ("reserve {bytes} | store r1, [sp]", "load r2, [sp + {bytes - 4}] | release {bytes}")
-    3 => ("push r{@rng.below(8)}", "pop r{@rng.below(8)}")
-    4 => ("getmask r0 | push r0 | mask {@some_lines()}", "pop r0 | setmask r0")
-    5 => ("{if @rng.chance(0.5) { "mask" } else { "unmask" }} {@some_lines()}", "")
-    6 if @handlers > 0 and @rng.chance(0.3) => ("raise h{@rng.below(@handlers)}", "")
-    7 => ("wake t{@rng.below(@tasks)}", "")
-    8 => {
-      @labels += 1
-      ("input r1 | blt r1, 0x80000000, skip{@labels}", "skip{@labels}:")
+    3 => ("input r2 | and r2, r2, 0x1c | reserve r2 | push r2", "pop r2 | release r2")
+    4 => {
+      again = @label()
+      ("mov r1, 3 | {again}: push r1 | sub r1, r1, 1 | bne r1, 0, {again}", "release 12")
     }
-    else => if first_callee < functions {
-      ("call f{@rng.between(first_callee, functions - 1)}", "")
-    } else {
-      ("xor r3, r3, sp", "")
-    }
+    else => ("push {@some_value()}", "pop r{@rng.below(8)}")
   }
+}
+
+fn Writer.masking(edit self) -> (Text, Text) {
+  match @rng.below(5) {
+    0 | 1 => ("getmask r0 | push r0 | mask {@some_lines()}", "pop r0 | setmask r0")
+    2 => ("input r0 | setmask r0", "unmask {@some_lines()}")
+    else => ("{@pick("mask unmask")} {@some_lines()}", "")
+  }
+}
+
+fn Writer.branch(edit self) -> (Text, Text) {
+  label = @label()
+  if @rng.chance(0.5) {
+    condition = "{@pick("beq bne blt bge")} r1, {@rng.below(3)}"
+    ("input r1 | rem r1, r1, 3 | {condition}, {label}", "{label}:")
+  } else {
+    ("push 2 | {label}:", "pop r1 | sub r1, r1, 1 | push r1 | bne r1, 0, {label} | release 4")
+  }
+}
+
+fn Writer.call(edit self, first_callee: Int) -> Text {
+  if @rng.chance(0.2) { return "input r0 | and r0, r0, 3 | call descend" }
+  if first_callee == functions or @rng.chance(0.2) {
+    skip = @label()
+    return "input r1 | bge r1, 0x30000000, {skip} | call f{@rng.below(functions)} | {skip}:"
+  }
+
+  callee = "f{@rng.between(first_callee, functions - 1)}"
+  if @rng.chance(0.3) { "mov r3, {callee} + 1 | call r3 - 1" } else { "call {callee}" }
+}
+
+fn Writer.signal(edit self) -> Text {
+  if @handlers > 0 and @rng.chance(0.3) {
+    "raise h{@rng.below(@handlers)}"
+  } else {
+    "wake t{@rng.below(@tasks)}"
+  }
+}
+
+// The result goes to data, where a test can see it.
+fn Writer.computation(edit self) -> Text {
+  (result, source) = ("r{@rng.below(8)}", "r{@rng.below(8)}")
+  operation = match @rng.below(5) {
+    0 => "{@pick("div rem")} {result}, {source}, {@rng.between(1, 9)}"
+    1 => "{@pick("load loadb")} {result}, [cells + {4 * @rng.below(8)}]"
+    else => "{@pick("add sub mul and or xor shl shr")} {result}, {source}, {@some_value()}"
+  }
+
+  "input {source} | {operation} | {@pick("store storeb")} {result}, [cells + {4 * @rng.below(8)}]"
 }

@@ -7,22 +7,34 @@ import ./paint
 import ./plain { PlainFrame }
 import ./sizing
 
+const cycles = 1000
+
 fn masked_lines(peak: Peak) -> List<Int> {
   List.filled_by(16, line => line).filter(line => ((peak.mask >> line) & 1) == 1)
 }
 
-test "peaks, frames, depths and worst cases match the plain controller's" (
+test "memory, peaks, frames, depths and worst cases match the plain controller's" (
   seed: u64,
   is_zero_fill: Bool,
 ) {
   set_time_limit(120s)
   text = generated.firmware_text(seed)
   program = assembler.assemble(text)
-  settings = Settings { cycles: 600, seed, fill: if is_zero_fill { 0 } else { 0xa5 } }
+  settings = Settings { cycles, seed, fill: if is_zero_fill { 0 } else { 0xa5 } }
   run = machine.run(program, settings)
   measured = run.board.gauge
   model = plain.run(text, settings.cycles, seed, settings.fill)
   expect run.cycles == model.cycle
+  for address in model.program.data_start..65536 {
+    expect run.board.memory.load_byte(u32(address)) == model.byte(address)
+  }
+
+  for stack in 0..program.stacks.size {
+    written = run.board.memory.written(stack)
+    for at, byte in written {
+      expect byte == model.byte((stack + 2) * 65536 - written.size + at)
+    }
+  }
 
   expect measured.peaks.size == model.peaks.size
   for peak in measured.peaks {
@@ -54,8 +66,8 @@ test "the paint reading and its blind spots match the plain controller's" (
   text = generated.firmware_text(seed)
   program = assembler.assemble(text)
   fill: u8 = if is_zero_fill { 0 } else { 0xa5 }
-  board = machine.run(program, Settings { cycles: 600, seed, fill }).board
-  model = plain.run(text, 600, seed, fill)
+  board = machine.run(program, Settings { cycles, seed, fill }).board
+  model = plain.run(text, cycles, seed, fill)
   for stack in 0..program.stacks.size {
     top = (stack + 2) * 65536
     changed = model.ram.keys()

@@ -273,10 +273,11 @@ fn Plain.leave_routine(edit self) {
     _ = @handlers.pop()
   } else {
     @tasks[@current].ready = none
+    @live().pc -= 1  // It stays at its `ret`, whose address a handler then saves.
   }
 }
 
-fn Plain.all_lines(self) -> List<Int> { List.filled_by(@program.handlers.size, line => line) }
+pub fn Plain.all_lines(self) -> List<Int> { List.filled_by(@program.handlers.size, line => line) }
 
 fn Plain.named_lines(self, words: [Text]) -> List<Int> {
   @all_lines().filter(line => match words {
@@ -305,29 +306,35 @@ fn Plain.wake(edit self, number: Int) {
   }
 }
 
-// Tries every nest of peaks on top of these, and returns the most bytes that any of them adds.
-fn Plain.most_above(self, below: [(Context, List<Int>)]) -> Int {
+// The lines among `open` that can still come in on top of a peak.
+pub fn Plain.open_above(self, open: [Int], context: Context, masked: [Int]) -> List<Int> {
+  open.filter(line => @priority(:handler(line)) > @priority(context) and not masked.has(line))
+}
+
+// Tries every nest of the open lines' peaks, and returns the most bytes that any of them has.
+fn Plain.most_of(self, open: [Int], edit known: Map<List<Int>, Int>) -> Int {
+  if known.get(open) is some(bytes) { return bytes }
   var most = 0
   for (context, masked), frames in @peaks {
-    :handler(line) = context else continue
-    if below.all(
-      ((other, others_mask)) => @priority(context) > @priority(other) and not others_mask.has(line)
-    ) {
-      most = max(most, total(frames) + @most_above(below + [(context, masked)]))
+    if context is :handler(line) and open.has(line) {
+      most = max(most, total(frames) + @most_of(@open_above(open, context, masked), edit known))
     }
   }
 
+  known[open] = most
   most
 }
 
 pub fn Plain.worst(self, stack: Int) -> Int {
   is_shared = @program.stacks.size > @tasks.size
-  var most = 0
+  has_handlers = not is_shared or stack == @tasks.size
+  var most = 0, known = Map<List<Int>, Int>()
   for (context, masked), frames in @peaks {
     :task(number) = context else continue
+    if number != stack and stack != @tasks.size { continue }
     own = if number == stack { total(frames) } else { 0 }
-    has_handlers = if is_shared { stack == @tasks.size } else { number == stack }
-    most = max(most, own + if has_handlers { @most_above([(context, masked)]) } else { 0 })
+    open: List<Int> = if has_handlers { @open_above(@all_lines(), context, masked) } else { [] }
+    most = max(most, own + @most_of(open, edit known))
   }
 
   most
