@@ -1,5 +1,5 @@
-// Writes random firmware that doesn't crash. It has busy timers, many changes of mask, loops,
-// recursion, and every instruction and declaration.
+// Writes random firmware. It has busy timers, many changes of mask, loops, recursion, and every
+// instruction and declaration.
 import random { Rng }
 
 type Writer {
@@ -7,19 +7,22 @@ type Writer {
   tasks: Int,
   handlers: Int,
   top_priority: Int,
+  is_reckless: Bool,
   text: Text = "",
   labels: Int = 0,
 }
 
 const functions = 3
 
-pub fn firmware_text(seed: u64) -> Text {
+// Only reckless firmware can crash, and about half of it does.
+pub fn firmware_text(seed: u64, is_reckless: Bool = false) -> Text {
   var rng = random.new(seed)
   is_large = rng.chance(0.2)
   var writer = Writer {
     tasks: rng.between(1, if is_large { 16 } else { 3 }),
     handlers: if is_large { min(rng.between(6, 20), 16) } else { rng.between(0, 5) },
     top_priority: if is_large { rng.between(3, 255) } else { 3 },
+    is_reckless,
     rng,
   }
 
@@ -108,6 +111,7 @@ fn Writer.block(edit self, first_callee: Int, depth: Int) {
     }
 
     @say(before)
+    if @is_reckless and @rng.chance(0.06) { @say(@risk()) }
     if after != "" { @block(first_callee, depth - 1) }
     @say(after)
   }
@@ -179,4 +183,25 @@ fn Writer.computation(edit self) -> Text {
   }
 
   "input {source} | {operation} | {@pick("store storeb")} {result}, [cells + {4 * @rng.below(8)}]"
+}
+
+// Returns statements that crash, or that just get away with it, depending on where they run.
+fn Writer.risk(edit self) -> Text {
+  match @rng.below(10) {
+    0 | 8 => {
+      address = @pick("sp cells flag 0x20000 0x30000 0") + @pick("-4 -1 +0 +1 +2 +4")
+      "{@pick("load loadb store storeb")} r0, [{address}]"
+    }
+    1 => "store r1, [sp + {4 * @rng.below(7)}]"
+    2 => "{@pick("reserve release")} {@pick("0 2 4 4 -4")}"
+    3 => @pick("push pop") + " r0"
+    4 => {
+      bytes = 65536 - 4 * @rng.below(30)
+      "reserve {bytes} | {@call(0)} | release {bytes}"
+    }
+    5 => "call {@pick("r1 f0+1 f1-1 descend+0x10000")}"
+    6 => "input r2 | and r2, r2, 1 | {@pick("div rem")} r0, r0, r2"
+    7 => "{@pick("mask unmask")} {@some_lines()} | {@pick("wait sleep,3")}"
+    else => "ret"
+  }
 }

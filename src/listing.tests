@@ -20,6 +20,7 @@ pub data Listing {
   values: Map<Text, Int> = Map(),
   // The position of each label, by its routine and its name.
   labels: Map<(Text, Text), Int> = Map(),
+  functions: Set<Int> = Set(),
   data_start: Int = 65536,
 }
 
@@ -51,6 +52,7 @@ pub fn read(text: Str) -> Listing {
       ["func", name] => {
         routine = name
         listing.values[name] = code_start + position
+        listing.functions.add(code_start + position)
       }
       ["data", name, bytes] => {
         listing.data_start -= (number(bytes) + 3) / 4 * 4

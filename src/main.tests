@@ -1,6 +1,7 @@
 // These tests run the real main on a simulated machine.
 import server/scenarios { CommandResult, run_command, write_file }
 import ./generated
+import ./memory { Fault }
 import ./plain
 
 const pump: [u8] = embed "../examples/pump.fw"
@@ -120,4 +121,30 @@ test "the printed sizes are the plain controller's, and the printed rows add up"
     expect worst_cases.size == program.stacks.size and peaks.size >= program.contexts().size
     for (heading, total) in worst_cases + peaks { expect heading == total }
   })
+}
+
+test "firmware crashes just where the plain controller's does, and then gets no sizes" (seed: u64)
+    with scenarios {
+  set_time_limit(120s)
+  text = generated.firmware_text(seed, is_reckless: true)
+  model = plain.run(text, 500, seed, 0xa5)
+  with_tool(() => {
+    result = gauge(text, "--cycles 500 --seed {seed}")
+    if model.crash_message() is some(message) {
+      expect result == CommandResult { exit_code: 3, stderr: "headroom: a.fw:{message}\n" }
+    } else {
+      expect result.exit_code <= 1 and result.stderr == ""
+    }
+  })
+}
+
+test "reckless firmware has every kind of crash" {
+  set_time_limit(120s)
+  var seen = Set<Text>()
+  for seed in 0..100 {
+    model = plain.run(generated.firmware_text(u64(seed), is_reckless: true), 500, u64(seed), 0xa5)
+    if model.crash is some(crash) { seen.add(crash.message) }
+  }
+
+  expect Fault.all.filter(fault => not seen.has(fault.message)) == []
 }

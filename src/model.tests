@@ -24,7 +24,7 @@ test "memory, peaks, frames, depths and worst cases match the plain controller's
   run = machine.run(program, settings)
   measured = run.board.gauge
   model = plain.run(text, settings.cycles, seed, settings.fill)
-  expect run.cycles == model.cycle
+  expect model.crash is none and run.cycles == model.cycle
   for address in model.program.data_start..65536 {
     expect run.board.memory.load_byte(u32(address)) == model.byte(address)
   }

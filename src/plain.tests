@@ -1,6 +1,6 @@
 // A slow, obvious controller to test the real one against. It decides everything afresh at each
 // cycle, and counts each frame's bytes as they're pushed. It reads the source for itself, so it
-// shares no code with the real one. It only runs firmware that doesn't crash.
+// shares no code with the real one.
 import random { Rng }
 import ./firmware { Context }
 import ./listing { Listing, code_start, position_of }
@@ -18,6 +18,8 @@ data PlainTask {
   is_woken: Bool = false,
 }
 
+pub data PlainCrash { message: Text }
+
 pub data Plain {
   program: Listing,
   fill: u8,
@@ -31,6 +33,7 @@ pub data Plain {
   depths: List<Int>,
   cycle: Int = 0,
   is_halted: Bool = false,
+  crash: PlainCrash? = none,
   // The frames of each peak, by context and masked lines.
   peaks: Map<(Context, List<Int>), List<PlainFrame>> = Map(),
   reached: List<Int>,
@@ -58,9 +61,28 @@ pub fn run(text: Str, cycles: Int, seed: u64, fill: u8) -> Plain {
     plain.peaks[(:handler(line), [])] = plain.entered(line).frames
   }
 
-  while plain.cycle < cycles and not plain.is_halted { plain.tick() }
+  while plain.cycle < cycles and not plain.is_halted and plain.crash is none {
+    plain.tick() catch crash { plain.crash = crash }
+  }
 
   plain
+}
+
+fn crash_if(condition: Bool, message: Str) {
+  if condition { fail PlainCrash { message } }
+}
+
+pub fn Plain.name(self, context: Context) -> Str {
+  match context {
+    :task(number) => @program.tasks[number].name
+    :handler(line) => @program.handlers[line].name
+  }
+}
+
+// Says where and why the firmware crashed, if it did.
+pub fn Plain.crash_message(self) -> Text? {
+  crash = try @crash
+  "{@program.code[@frame().pc].number}: {@name(@live().context)} crashed: {crash.message}"
 }
 
 fn Plain.entered(self, line: Int) -> Live {
@@ -135,13 +157,45 @@ fn Plain.observe(edit self) {
 
 fn Plain.frame(self) -> edit PlainFrame { @live().frames[@live().frames.size - 1] }
 
-fn Plain.grow(edit self, bytes: Int) {
+fn Plain.is_in_function(self) -> Bool {
+  @live().frames.size > if @handlers.is_empty() { 1 } else { 2 }
+}
+
+// The bytes that the running routine has put on the stack since it was entered.
+fn Plain.local_bytes(self) -> Int {
+  @frame().bytes - if @is_in_function() { 4 } else { 0 }
+}
+
+fn Plain.move_stack(edit self, bytes: Int) {
   @depths[@stack()] += bytes
   @frame().bytes += bytes
+}
+
+fn Plain.grow(edit self, bytes: Int) {
+  crash_if(bytes % 4 != 0, "the stack has to move by a multiple of 4")
+  crash_if(@depths[@stack()] + bytes > 65536, "the stack grew past 64 KiB")
+  @move_stack(bytes)
   key = (@stack(), @frame().pc)
-  if bytes >= 0 {
-    @growth[key] = max(@growth.get(key) else 0, @depths[@stack()])
+  @growth[key] = max(@growth.get(key) else 0, @depths[@stack()])
+}
+
+fn Plain.shrink(edit self, bytes: Int) {
+  crash_if(bytes % 4 != 0, "the stack has to move by a multiple of 4")
+  crash_if(bytes > @local_bytes(), "this takes more off the stack than its routine put there")
+  @move_stack(-bytes)
+}
+
+// Returns the address, if the firmware may touch this many bytes there.
+fn Plain.address(self, words: [Text], bytes: Int) -> Int {
+  address = @value(words)
+  crash_if(address % bytes != 0, "a word's address has to be a multiple of 4")
+  var is_allowed = @program.data_start <= address < 65536
+  for stack, depth in @depths {
+    if (stack + 2) * 65536 - depth <= address < (stack + 2) * 65536 { is_allowed = true }
   }
+
+  crash_if(not is_allowed, "this address is neither data nor a reserved part of a stack")
+  address
 }
 
 pub fn Plain.byte(self, address: Int) -> u8 {
@@ -161,8 +215,9 @@ fn Plain.push(edit self, word: u32) {
   @write(@sp(), word)
 }
 
-fn Plain.pop(edit self) -> u32 {
-  @grow(-4)
+// Takes off a word that a call or an interrupt saved.
+fn Plain.restore(edit self) -> u32 {
+  @move_stack(-4)
   @word(@sp() - 4)
 }
 
@@ -199,18 +254,21 @@ fn Plain.execute(edit self) {
   @live().pc += 1
   match words[0] {
     "mov" => @set(words[1], @value(words[2..]))
-    "load" => @set(words[1], @word(@value(words[2..])))
-    "loadb" => @set(words[1], @byte(@value(words[2..])))
-    "store" => @write(@value(words[2..]), u32(@value(words[1..2])))
-    "storeb" => @ram[@value(words[2..])] = u8.wrap(@value(words[1..2]))
+    "load" => @set(words[1], @word(@address(words[2..], 4)))
+    "loadb" => @set(words[1], @byte(@address(words[2..], 1)))
+    "store" => @write(@address(words[2..], 4), u32(@value(words[1..2])))
+    "storeb" => @ram[@address(words[2..], 1)] = u8.wrap(@value(words[1..2]))
     "input" => @set(words[1], @streams[0].next())
     "jump" | "beq" | "bne" | "blt" | "bge" => if @is_taken(words) {
       @live().pc = @program.labels[(line.routine, words[words.size - 1])]
     }
     "push" => @push(u32(@value(words[1..])))
-    "pop" => @set(words[1], @pop())
+    "pop" => {
+      @shrink(4)
+      @set(words[1], @word(@sp() - 4))
+    }
     "reserve" => @grow(@value(words[1..]))
-    "release" => if @value(words[1..]) > 0 { @grow(-@value(words[1..])) }
+    "release" => @shrink(@value(words[1..]))
     "call" => @call(@value(words[1..]))
     "ret" => @leave_routine()
     "mask" => @set_masked(@live().masked.keys() + @named_lines(words[1..]))
@@ -219,7 +277,10 @@ fn Plain.execute(edit self) {
     "setmask" => @set_masked(@all_lines().filter(each => ((@value(words[1..]) >> each) & 1) == 1))
     "getmask" => @set(words[1], @live().masked.keys().sum(each => 1 << each))
     "raise" => @pending.add(position_of(@program.handlers, words[1]))
-    "sleep" => @tasks[@current].ready = @cycle + @value(words[1..])
+    "sleep" => {
+      @check_may_stop()
+      @tasks[@current].ready = @cycle + @value(words[1..])
+    }
     "wait" => @wait()
     "wake" => @wake(position_of(@program.tasks, words[1]))
     "halt" => @is_halted = true
@@ -228,6 +289,7 @@ fn Plain.execute(edit self) {
 }
 
 fn arithmetic(name: Str, left: i128, right: Int) -> i128 {
+  crash_if(name is "div" | "rem" and right == 0, "this divides by zero")
   match name {
     "add" => left + right
     "sub" => left - right
@@ -255,6 +317,7 @@ fn Plain.is_taken(self, words: [Text]) -> Bool {
 }
 
 fn Plain.call(edit self, address: Int) {
+  crash_if(not @program.functions.has(address), "this calls an address that isn't a function's")
   @push(u32(code_start + @live().pc))
   @frame().bytes -= 4  // The return address belongs to the callee.
   @live().pc = address - code_start
@@ -262,19 +325,31 @@ fn Plain.call(edit self, address: Int) {
 }
 
 fn Plain.leave_routine(edit self) {
-  is_in_handler = not @handlers.is_empty()
-  if @live().frames.size > if is_in_handler { 2 } else { 1 } {
-    return_address = Int(@pop())
-    @live().pc = return_address - code_start
+  crash_if(@local_bytes() != 0, "this returns with bytes still on the stack")
+  if @is_in_function() {
+    caller = @live().frames[@live().frames.size - 2]
+    @check_return_to(caller.pc + 1)
+    @live().pc = caller.pc + 1
     _ = @live().frames.pop()
-  } else if is_in_handler {
-    for register in register_names[..4] { @set(register, @pop()) }
-    _ = @pop()
+  } else if not @handlers.is_empty() {
+    for register in register_names[..4] { @set(register, @restore()) }
+    beneath = [@tasks[@current].live] + @handlers
+    @check_return_to(beneath[beneath.size - 2].pc)
     _ = @handlers.pop()
   } else {
+    @check_may_stop()
     @tasks[@current].ready = none
     @live().pc -= 1  // It stays at its `ret`, whose address a handler then saves.
   }
+}
+
+fn Plain.check_return_to(edit self, pc: Int) {
+  crash_if(@restore() != code_start + pc, "the return address was overwritten")
+}
+
+fn Plain.check_may_stop(self) {
+  crash_if(not @handlers.is_empty(), "a handler can't sleep or wait")
+  crash_if(not @live().masked.is_empty(), "a task can't sleep, wait or end with interrupts masked")
 }
 
 pub fn Plain.all_lines(self) -> List<Int> { List.filled_by(@program.handlers.size, line => line) }
@@ -293,6 +368,7 @@ fn Plain.set_masked(edit self, wanted: [Int]) {
 }
 
 fn Plain.wait(edit self) {
+  @check_may_stop()
   edit task = @tasks[@current]
   if task.is_woken { task.is_woken = false } else { (task.ready, task.is_waiting) = (none, true) }
 }
