@@ -2,7 +2,8 @@
 import server/scenarios { CommandResult, run_command, write_file }
 import ./generated
 import ./memory { Fault }
-import ./plain
+import ./plain { Plain }
+import ./plain_report { PeakKey }
 
 const pump: [u8] = embed "../examples/pump.fw"
 const pump_report: [u8] = embed "../examples/pump.txt"
@@ -86,12 +87,16 @@ test "bad input and crashes print an error and no sizes" with scenarios {
 
 fn number(word: Str?) -> Int { word?.to_int() else panic("the report has a number there") }
 
-// Returns the number in each heading of a section, and the total of the rows under it.
-fn headings_and_totals(printed: Str, section: Str) -> List<(Int, Int)> {
+fn section_lines(printed: Str, section: Str) -> List<Text> {
   part = printed.split_text("\n\n").first_where(each => each.starts_with(section))
     else panic("no {section}")
+  part.lines()[1..].map(line => "{line}")
+}
+
+// Returns the number in each heading of a section, and the total of the rows under it.
+fn headings_and_totals(printed: Str, section: Str) -> List<(Int, Int)> {
   var found = List<(Int, Int)>()
-  for line in part.lines()[1..] {
+  for line in section_lines(printed, section) {
     if line.starts_with(" ") {
       found[found.size - 1].1 += number(line.words().first())
     } else {
@@ -123,19 +128,59 @@ test "the printed sizes are the plain controller's, and the printed rows add up"
   })
 }
 
+// Returns the peaks that the report lists under each worst case.
+fn printed_nests(printed: Str, model: Plain) -> List<List<PeakKey>> {
+  by_title = Map.of(model.peaks.keys(), key => (plain_report.title(model, key), key))
+  var nests = List<List<PeakKey>>()
+  for line in section_lines(printed, "WORST CASES") {
+    if line.starts_with(" ") {
+      nests[nests.size - 1].push(by_title[line.words().list()[1..].join(" ")])
+    } else {
+      nests.push([])
+    }
+  }
+
+  nests
+}
+
+fn expect_plain_report(text: Str, cycles: Int, seed: u64, fill: u8, margin: Int) {
+  model = plain.run(text, cycles, seed, fill)
+  result = gauge(text, "--cycles {cycles} --seed {seed} --fill {fill} --margin {margin}")
+  if model.crash_message() is some(message) {
+    expect result == CommandResult { exit_code: 3, stderr: "headroom: a.fw:{message}\n" }
+    return
+  }
+
+  nests = printed_nests(result.stdout, model)
+  for stack, nest in nests {
+    expect model.can_nest(stack, nest)
+    expect nest.sum(key => plain.total(model.peaks[key])) == model.worst(stack)
+  }
+
+  expected = plain_report.of(model, seed, margin, nests)
+  expect result.stdout.lines().map(line => line.words().list().join(" ")) == expected.lines
+  expect result.stderr == "" and result.exit_code == if expected.passes { 0 } else { 1 }
+}
+
+test "the whole report and the exit code are the plain controller's" (
+  seed: u64,
+  is_zero_fill: Bool,
+  margin: Percent,
+) with scenarios {
+  set_time_limit(120s)
+  fill: u8 = if is_zero_fill { 0 } else { 0xa5 }
+  with_tool(() => expect_plain_report(generated.firmware_text(seed), 1000, seed, fill, margin))
+}
+
+test "the example's report is the plain controller's" with scenarios {
+  with_tool(() => expect_plain_report(pump.utf8_lossy(), 25_000, 1, 0xa5, 10))
+}
+
 test "firmware crashes just where the plain controller's does, and then gets no sizes" (seed: u64)
     with scenarios {
   set_time_limit(120s)
   text = generated.firmware_text(seed, is_reckless: true)
-  model = plain.run(text, 500, seed, 0xa5)
-  with_tool(() => {
-    result = gauge(text, "--cycles 500 --seed {seed}")
-    if model.crash_message() is some(message) {
-      expect result == CommandResult { exit_code: 3, stderr: "headroom: a.fw:{message}\n" }
-    } else {
-      expect result.exit_code <= 1 and result.stderr == ""
-    }
-  })
+  with_tool(() => expect_plain_report(text, 500, seed, 0xa5, 0))
 }
 
 test "reckless firmware has every kind of crash" {

@@ -69,20 +69,11 @@ test "the paint reading and its blind spots match the plain controller's" (
   board = machine.run(program, Settings { cycles, seed, fill }).board
   model = plain.run(text, cycles, seed, fill)
   for stack in 0..program.stacks.size {
-    top = (stack + 2) * 65536
-    changed = model.ram.keys()
-      .filter(address => top - 65536 <= address < top and model.byte(address) != fill)
-    painted = top - (changed.min() else top)
-    hidden = model.growth.filter_map(((on, pc), depth) => if on == stack and depth > painted {
-      (pc, depth)
-    } else {
-      none
-    })
-
+    painted = model.painted(stack)
     reading = paint.read(program, board, stack, fill)
     expect reading.painted == painted
     expect reading.blind_spots.map(spot => (Int(spot.pc), Int(spot.depth))).sorted()
-      == hidden.sorted()
+      == model.beyond_paint(stack).sorted()
     expect (reading.blind_spots.first()?.depth else painted) == model.reached[stack]
   }
 }

@@ -39,6 +39,8 @@ pub data Plain {
   reached: List<Int>,
   // The deepest that each instruction grew each stack.
   growth: Map<(Int, Int), Int> = Map(),
+  has_run: Set<Context> = Set(),
+  executed: Set<Int> = Set(),
 }
 
 pub fn run(text: Str, cycles: Int, seed: u64, fill: u8) -> Plain {
@@ -135,6 +137,7 @@ fn Plain.tick(edit self) {
     _ = @pending.swap_remove(line)
     return_to = @live().pc
     @handlers.push(@entered(line))
+    @has_run.add(:handler(line))
     @push(u32(code_start + return_to))
     for register in [3, 2, 1, 0] { @push(@tasks[@current].registers[register]) }
     @live().frames[1].bytes = 0
@@ -250,6 +253,8 @@ fn Plain.set(edit self, register: Str, value: i128) {
 fn Plain.execute(edit self) {
   line = copy @program.code[@live().pc]
   words = line.words
+  @has_run.add(@live().context)
+  @executed.add(@live().pc)
   @frame().pc = @live().pc
   @live().pc += 1
   match words[0] {
@@ -352,7 +357,7 @@ fn Plain.check_may_stop(self) {
   crash_if(not @live().masked.is_empty(), "a task can't sleep, wait or end with interrupts masked")
 }
 
-pub fn Plain.all_lines(self) -> List<Int> { List.filled_by(@program.handlers.size, line => line) }
+fn Plain.all_lines(self) -> List<Int> { List.filled_by(@program.handlers.size, line => line) }
 
 fn Plain.named_lines(self, words: [Text]) -> List<Int> {
   @all_lines().filter(line => match words {
@@ -382,8 +387,45 @@ fn Plain.wake(edit self, number: Int) {
   }
 }
 
+// How far each byte that was ever written in this stack is from its top.
+pub fn Plain.written_depths(self, stack: Int) -> List<Int> {
+  @ram.keys().map(address => (stack + 2) * 65536 - address).filter(depth => 1 <= depth <= 65536)
+}
+
+pub fn Plain.painted(self, stack: Int) -> Int {
+  @written_depths(stack).filter(depth => @byte((stack + 2) * 65536 - depth) != @fill).max() else 0
+}
+
+// The position and depth of each instruction that went deeper than the paint shows.
+pub fn Plain.beyond_paint(self, stack: Int) -> List<(Int, Int)> {
+  painted = @painted(stack)
+  @growth.filter_map(((on, pc), depth) => if on == stack and depth > painted {
+    (pc, depth)
+  } else {
+    none
+  })
+}
+
+// Whether these peaks, lowest first, can all be on this stack at once.
+pub fn Plain.can_nest(self, stack: Int, nest: [(Context, List<Int>)]) -> Bool {
+  is_shared = @program.stacks.size > @tasks.size
+  var open = @all_lines()
+  for at, (context, masked) in nest {
+    is_allowed = if at == 0 and stack < @tasks.size {
+      context == :task(stack)
+    } else {
+      context is :handler(line) and open.has(line) and (not is_shared or stack == @tasks.size)
+    }
+
+    if not is_allowed { return false }
+    open = @open_above(open, context, masked)
+  }
+
+  true
+}
+
 // The lines among `open` that can still come in on top of a peak.
-pub fn Plain.open_above(self, open: [Int], context: Context, masked: [Int]) -> List<Int> {
+fn Plain.open_above(self, open: [Int], context: Context, masked: [Int]) -> List<Int> {
   open.filter(line => @priority(:handler(line)) > @priority(context) and not masked.has(line))
 }
 
