@@ -1,7 +1,9 @@
 // Works out each stack's worst case from the observed peaks, and suggests a size for it.
 import ./firmware { Firmware, word_bytes }
 import ./gauge { Gauge, Peak }
+import ./lines { Lines }
 import ./nesting { Layer, Nesting }
+import ./pileup
 
 pub type Percent = Int where 0 <= it <= 1000
 
@@ -17,6 +19,11 @@ pub type Estimate {
 
 // Returns an estimate for each stack.
 pub fn estimates(program: Firmware, measured: Gauge, margin: Percent) -> List<Estimate> {
+  claim result.size == program.stacks.size
+  claim every stack, estimate in result {
+    pileup.is_worst(program, measured.peaks, stack, estimate.nest)
+  }
+
   piles = Nesting(program.priorities(), measured.peaks.filter_map(peak => layer_of(peak)))
   List.filled_by(program.stacks.size, stack => {
     Estimate(worst_nest(program, measured.peaks, piles, stack), measured.reached(stack), margin)
@@ -24,6 +31,8 @@ pub fn estimates(program: Firmware, measured: Gauge, margin: Percent) -> List<Es
 }
 
 fn Estimate.new(nest: [Peak], reached: u32, margin: Percent) -> Estimate {
+  claim result.nest == nest and result.reached == reached
+
   worst = u32(nest.sum(peak => Int(peak.bytes)))
 
   // The two are measured separately, and what really happened is one of the possible nests.
@@ -44,17 +53,105 @@ fn layer_of(peak: Peak) -> Layer? {
   Layer { line, mask: peak.mask, bytes: peak.bytes }
 }
 
-fn worst_nest(program: Firmware, peaks: [Peak], piles: Nesting, stack: Size) -> List<Peak> {
-  // Every task starts with nothing masked, so no task's mask can spare a shared stack.
-  if program.interrupt_stack() == stack { return peaks_of(piles.deepest_pile(0), peaks) }
+// Whether `piles` was built for this firmware, from just the handlers' peaks.
+spec fn is_built_from(piles: Nesting, program: Firmware, peaks: [Peak]) -> Bool {
+  piles.priorities.size == program.handlers.size
+    and (every line, handler in program.handlers { piles.priorities[line] == handler.priority })
+    and every peak in peaks {
+      if layer_of(peak) is some(layer) { piles.layers.has(layer) }
+    }
+}
 
+spec fn are_layers_of(pile: [Layer], nest: [Peak]) -> Bool {
+  pile.size == nest.size and every at, peak in nest {
+    peak.context is :handler(line)
+      and line == pile[at].line
+      and peak.mask == pile[at].mask
+      and peak.bytes == pile[at].bytes
+  }
+}
+
+proof fn same_bytes(pile: [Layer], nest: [Peak]) {
+  require are_layers_of(pile, nest)
+
+  claim pile.sum(layer => layer.bytes) == nest.sum(peak => peak.bytes)
+
+  if pile.size > 0 { same_bytes(pile[1..], nest[1..]) }
+}
+
+// Handlers that can nest above a mask are no deeper than the pile that's found for it.
+proof fn pile_is_deepest(
+  program: Firmware,
+  peaks: [Peak],
+  piles: Nesting,
+  mask: Lines,
+  nest: [Peak],
+) {
+  require is_built_from(piles, program, peaks), mask <= lines.first(piles.priorities.size)
+  require pileup.can_nest(program, nest)
+  require every peak in nest {
+    peaks.has(peak)
+      and peak.context is :handler(line)
+      and line < program.handlers.size
+      and not lines.has(mask, line)
+  }
+
+  claim nest.sum(peak => peak.bytes) <= piles.deepest_pile(mask).sum(layer => layer.bytes)
+
+  pile = nest.map(peak => Layer {
+    line: if peak.context is :handler(line) { line } else { 0 },
+    mask: peak.mask,
+    bytes: peak.bytes,
+  })
+
+  same_bytes(pile, nest)
+  nesting.none_is_deeper(piles, mask, pile)
+}
+
+fn worst_nest(program: Firmware, peaks: [Peak], piles: Nesting, stack: Size) -> List<Peak> {
+  proved require is_built_from(piles, program, peaks)
+
+  claim pileup.is_worst(program, peaks, stack, result)
+
+  if stack >= program.tasks.size { return worst_of_handlers(program, peaks, piles, stack) }
   own = peaks.filter(peak => peak.context == :task(stack))
   if program.interrupt_stack() is not none {
     return [own.max_by(peak => peak.bytes) else panic("every task has a peak")]
   }
 
   lowest = most_exposed(own, piles)
-  [lowest] + peaks_of(piles.deepest_pile(lowest.mask), peaks)
+  above = peaks_of(piles.deepest_pile(lowest.mask), peaks)
+  nest = [lowest] + above
+  prove pileup.is_possible(program, peaks, stack, nest)
+  prove every other: List<Peak> {
+    if pileup.is_possible(program, peaks, stack, other) {
+      other.sum(peak => peak.bytes) <= nest.sum(peak => peak.bytes)
+    }
+  } by {
+    prove own.has(other[0])
+    pile_is_deepest(program, peaks, piles, other[0].mask, other[1..])
+  }
+
+  nest
+}
+
+// Every task starts with nothing masked, so no task's mask can spare a shared stack.
+fn worst_of_handlers(program: Firmware, peaks: [Peak], piles: Nesting, stack: Size) -> List<Peak> {
+  proved require is_built_from(piles, program, peaks), stack >= program.tasks.size
+
+  claim pileup.is_worst(program, peaks, stack, result)
+
+  nest = peaks_of(piles.deepest_pile(0), peaks)
+  prove pileup.is_possible(program, peaks, stack, nest)
+  prove every other: List<Peak> {
+    if pileup.is_possible(program, peaks, stack, other) {
+      other.sum(peak => peak.bytes) <= nest.sum(peak => peak.bytes)
+    }
+  } by {
+    pile_is_deepest(program, peaks, piles, 0, other)
+  }
+
+  nest
 }
 
 // Returns the task's peak that's deepest once handlers have piled onto it.
@@ -70,6 +167,12 @@ fn exposure(peak: Peak, piles: Nesting) -> Int {
 }
 
 fn peaks_of(pile: [Layer], peaks: [Peak]) -> List<Peak> {
+  claim are_layers_of(pile, result)
+  claim every peak in result { peaks.has(peak) }
+  claim result.sum(peak => peak.bytes) == pile.sum(layer => layer.bytes) by {
+    same_bytes(pile, result)
+  }
+
   pile.map(layer => {
     peaks.first_where(peak => layer_of(peak) == layer) else panic("each layer came from a peak")
   })
