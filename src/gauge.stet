@@ -142,9 +142,3 @@ pub fn Gauge.frames(self, peak: Peak) -> List<Frame> {
 pub fn Gauge.deepest_at(self, stack: Size, pc: Pc) -> u32? {
   u32.of(@deepest[stack * @code_size + pc])
 }
-
-// Returns the greatest depth that the stack really had, with whatever handlers were on it.
-pub fn Gauge.reached(self, stack: Size) -> u32 {
-  row = @deepest[stack * @code_size..(stack + 1) * @code_size]
-  u32(row.filter(depth => depth != not_run).max() else 0)
-}

@@ -62,9 +62,9 @@ test "r0 to r3 survive an interrupt, and the others are the handler's to save" {
 
 test "handlers use the interrupted task's stack, unless they have their own" {
   text = "task main priority 1 stack 0 | reserve 40 | wait | halt | interrupt h priority 1 every 90 | reserve 8 | release 8 | ret"
-  expect run_text(text).board.gauge.reached(0) == 68
-  measured = run_text("interrupt_stack 0 | {text}").board.gauge
-  expect measured.reached(0) == 40 and measured.reached(1) == 28
+  expect run_text(text).board.memory.reached(0) == 68
+  ram = run_text("interrupt_stack 0 | {text}").board.memory
+  expect ram.reached(0) == 40 and ram.reached(1) == 28
 }
 
 test "a run ends at `halt` or at its limit" {

@@ -20,8 +20,29 @@ pub type Memory {
   bytes: List<u8>,
   // The lowest address in use in each region. For a stack, that's its stack pointer.
   floors: List<u32>,
+  // The lowest that each floor has ever been. The gauge has no part in this, so it checks the
+  // gauge.
+  lowest_floors: List<u32>,
   // The lowest address that was ever written in each region.
   lowest_writes: List<u32>,
+}
+  claim @lowest_floors.size == @floors.size
+  claim every region, floor in @floors { @lowest_floors[region] <= floor }
+
+  // Whatever moves a stack pointer, what the stack has reached is the deepest that it has been.
+  claim every method {
+    every stack: Size {
+      @high_water(stack) == max((old self).high_water(stack), @in_use(stack))
+    }
+  }
+
+// These are `depth` and `reached` for claims. A stack that doesn't exist is empty.
+pub spec fn Memory.in_use(self, stack: Int) -> Int { depth_in(@floors, stack) }
+
+pub spec fn Memory.high_water(self, stack: Int) -> Int { depth_in(@lowest_floors, stack) }
+
+spec fn depth_in(floors: [u32], stack: Int) -> Int {
+  if 0 <= stack < floors.size - 1 { (stack + 2) * region_bytes - floors[stack + 1] } else { 0 }
 }
 
 // The address just above a stack, which is its stack pointer when it's empty.
@@ -29,23 +50,34 @@ pub fn top(stack: Size) -> u32 { u32((stack + 2) * region_bytes) }
 
 // Data starts as zeros, and the stacks are painted with `fill`.
 pub fn Memory.new(program: Firmware, fill: u8) -> Memory {
+  claim every stack: Size { result.in_use(stack) == 0 and result.high_water(stack) == 0 }
+
   var bytes = List.filled(region_bytes, u8(0))
   bytes.grow_by(program.stacks.size * region_bytes, fill)
   var floors: List<u32> = [u32(region_bytes - program.data_bytes)]
   for stack in 0..program.stacks.size { floors.push(top(stack)) }
 
-  Memory { bytes, lowest_writes: floors, floors }
+  Memory { bytes, lowest_floors: floors, lowest_writes: floors, floors }
 }
 
 pub fn Memory.stack_pointer(self, stack: Size) -> u32 { @floors[stack + 1] }
 
 pub fn Memory.depth(self, stack: Size) -> u32 { top(stack) - @stack_pointer(stack) }
 
+// Returns the greatest depth that the stack has had, with whatever handlers were on it.
+pub fn Memory.reached(self, stack: Size) -> u32 {
+  claim result == @high_water(stack)
+
+  top(stack) - @lowest_floors[stack + 1]
+}
+
 // Returns the new depth.
 pub inline fn Memory.reserve(edit self, stack: Size, bytes: u32) -> u32 {
   if bytes % word_bytes != 0 { fail Fault.misaligned_stack }
   if bytes > region_bytes - @depth(stack) { fail Fault.stack_exhausted }
-  @floors[stack + 1] -= bytes
+  floor = @floors[stack + 1] - bytes
+  @floors[stack + 1] = floor
+  if floor < @lowest_floors[stack + 1] { @lowest_floors[stack + 1] = floor }
   @depth(stack)
 }
 

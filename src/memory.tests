@@ -34,3 +34,10 @@ test "a stack can fill its region, and can't shrink past its frame" {
   expect ram.pop(0, 65532) fails :frame_underflow
   expect ram.written(0).size == 65536 and ram.written(1).size == 0
 }
+
+test "a stack has reached the deepest that it has been" {
+  var ram = new_memory()
+  _ = ram.reserve(1, 40)
+  ram.release(1, 32, 0)
+  expect ram.push(1, 7) == 12 and ram.reached(1) == 40 and ram.reached(0) == 0
+}

@@ -1,9 +1,10 @@
 // Works out each stack's worst case from the observed peaks, and suggests a size for it.
 import ./firmware { Firmware, word_bytes }
-import ./gauge { Gauge, Peak }
+import ./gauge { Peak }
 import ./lines { Lines }
 import ./nesting { Layer, Nesting }
 import ./pileup
+import ./processor { Board }
 
 pub type Percent = Int where 0 <= it <= 1000
 
@@ -18,15 +19,20 @@ pub type Estimate {
   claim @reached <= @worst <= @suggested
 
 // Returns an estimate for each stack.
-pub fn estimates(program: Firmware, measured: Gauge, margin: Percent) -> List<Estimate> {
+pub fn estimates(program: Firmware, board: Board, margin: Percent) -> List<Estimate> {
   claim result.size == program.stacks.size
   claim every stack, estimate in result {
-    pileup.is_worst(program, measured.peaks, stack, estimate.nest)
+    pileup.is_worst(program, board.gauge.peaks, stack, estimate.nest)
+      and estimate.reached == board.memory.high_water(stack)
   }
 
-  piles = Nesting(program.priorities(), measured.peaks.filter_map(peak => layer_of(peak)))
+  piles = Nesting(program.priorities(), board.gauge.peaks.filter_map(peak => layer_of(peak)))
   List.filled_by(program.stacks.size, stack => {
-    Estimate(worst_nest(program, measured.peaks, piles, stack), measured.reached(stack), margin)
+    Estimate(
+      worst_nest(program, board.gauge.peaks, piles, stack),
+      board.memory.reached(stack),
+      margin,
+    )
   })
 }
 

@@ -4,8 +4,8 @@ import ./machine { Settings }
 // Returns (reached, worst, the names in the nest) for each stack. Statements are separated by `|`.
 fn sized(text: Str) -> List<(u32, u32, Text)> {
   program = assembler.assemble(text.replace("|", "\n"))
-  measured = machine.run(program, Settings { cycles: 300 }).board.gauge
-  estimates(program, measured, 0).map(estimate => {
+  board = machine.run(program, Settings { cycles: 300 }).board
+  estimates(program, board, 0).map(estimate => {
     names: List<Text> = estimate.nest.map(peak => program.name(peak.context))
     (estimate.reached, estimate.worst, names.join(" "))
   })

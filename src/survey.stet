@@ -21,7 +21,7 @@ pub data Survey {
 pub fn of(program: Firmware, settings: Settings, margin: Percent) -> Survey {
   run = machine.run(program, settings)
   var stacks = List<StackSurvey>()
-  for number, estimate in sizing.estimates(program, run.board.gauge, margin) {
+  for number, estimate in sizing.estimates(program, run.board, margin) {
     stack = program.stacks[number]
     reading = paint.read(program, run.board, number, settings.fill)
     stacks.push(StackSurvey {
