@@ -5,6 +5,8 @@
 import ./firmware { Context, Firmware, Pc }
 import ./lines { Lines }
 
+part proofs/gauge
+
 // The most that a task or handler used while it had this mask, and where that first happened.
 pub data Peak { context: Context, mask: Lines, bytes: u32, pc: Pc, call: LinkId? = none }
 
@@ -25,6 +27,11 @@ pub type Gauge {
   // A row for each stack, which has each instruction's deepest depth, or `not_run`.
   deepest: List<i32>,
 }
+  claim every at, link in @links { comes_before(link.caller, at) }
+  claim every peak in @peaks { comes_before(peak.call, @links.size) }
+  claim every link, id in @link_ids { Int(id) < @links.size and @links[id] == link }
+  claim every method { (old @links).is_prefix_of(@links) }
+  claim every pub method { @follows(old self) }
 
 const not_run: i32 = -1
 
@@ -53,12 +60,16 @@ fn bytes_on_entry(context: Context) -> u32 {
 
 // Everything starts with no lines masked, so it has that peak even if it never runs.
 pub fn Gauge.track(edit self, context: Context, entry: Pc) -> Trail {
+  claim @tracks(result) and result.context == context
+
   peak = @peaks.size
   @peaks.push(Peak { context, mask: 0, bytes: bytes_on_entry(context), pc: entry })
   Trail { context, peak, peak_by_mask: Map.of_pairs([(0, peak)]) }
 }
 
 pub fn Trail.start(edit self, stack: Size, depth: u32) {
+  require @calls.is_empty()
+
   @stack = stack
   @base = depth
 }
@@ -80,12 +91,37 @@ pub fn Trail.frame_start(self) -> u32 {
 
 // Notes that the instruction at `site` grew the stack. After a call, `pc` is in the callee.
 pub inline fn Gauge.note_growth(edit self, edit trail: Trail, site: Pc, pc: Pc, depth: u32) {
+  proved require @tracks(trail)
+
+  claim @tracks(trail) and trail.is_same_as(old trail)
+  claim trail.mask == old trail.mask and trail.peak == old trail.peak
+
+  // A new peak has the calls that are in progress.
+  claim if depth - trail.base > (old @peaks)[trail.peak].bytes {
+    @peaks_now(trail, pc, depth)
+  } else {
+    @peaks == old @peaks
+  }
+
+  claim @keeps_other_peaks(old self, trail)
+
   edit deepest = @deepest[trail.stack * @code_size + site]
   if i32(depth) > deepest { deepest = i32(depth) }
   if depth - trail.base > @peaks[trail.peak].bytes { @record_peak(edit trail, pc, depth) }
 }
 
 pub fn Gauge.change_mask(edit self, edit trail: Trail, mask: Lines, pc: Pc, depth: u32) {
+  proved require @tracks(trail)
+
+  claim @tracks(trail) and trail.is_same_as(old trail) and trail.mask == mask
+  claim if (old @peaks).get(trail.peak) is some(peak) and peak.bytes >= depth - trail.base {
+    @peaks == old @peaks
+  } else {
+    @peaks_now(trail, pc, depth)
+  }
+
+  claim @keeps_other_peaks(old self, trail)
+
   trail.mask = mask
   trail.peak = trail.peak_by_mask.get_or_insert(mask, @peaks.size)
   is_new = trail.peak == @peaks.size
@@ -97,19 +133,49 @@ pub fn Gauge.change_mask(edit self, edit trail: Trail, mask: Lines, pc: Pc, dept
 }
 
 fn Gauge.record_peak(edit self, edit trail: Trail, pc: Pc, depth: u32) {
+  proved require @tracks(trail)
+
+  claim @tracks(trail) and trail.is_same_as(old trail)
+  claim trail.mask == old trail.mask and trail.peak == old trail.peak
+  claim @peaks_now(trail, pc, depth)
+  claim @peaks.size == old @peaks.size and @keeps_other_peaks(old self, trail)
+
   var linked = trail.calls.size
   while linked > 0 and trail.calls[linked - 1].link is none { linked -= 1 }
 
   var caller: LinkId? = if linked > 0 { trail.calls[linked - 1].link } else { none }
-  for edit call in trail.calls[linked..] {
+  for at in linked..trail.calls.size {
+    invariant are_linked(@links, trail.calls, trail.base) and (old @links).is_prefix_of(@links)
+    invariant trail.calls.size == old trail.calls.size
+    invariant every i, call in trail.calls {
+      call.site == (old trail.calls)[i].site
+        and call.depth_before == (old trail.calls)[i].depth_before
+    }
+
+    invariant every later in at..trail.calls.size { trail.calls[later].link is none }
+    invariant if at == 0 {
+      caller is none
+    } else {
+      caller is not none and caller == trail.calls[at - 1].link
+    }
+
+    edit call = trail.calls[at]
     caller = @id_of(Link { caller, site: call.site, bytes_before: call.depth_before - trail.base })
     call.link = caller
+  }
+
+  proof if trail.calls.size > 0 {
+    links_give_calls(@links, trail.calls, trail.base, trail.calls.size)
   }
 
   @peaks[trail.peak] = Peak { ..@peaks[trail.peak], bytes: depth - trail.base, pc, call: caller }
 }
 
 fn Gauge.id_of(edit self, link: Link) -> LinkId {
+  proved require comes_before(link.caller, @links.size)
+
+  claim Int(result) < @links.size and @links[result] == link and @peaks == old @peaks
+
   if @link_ids.get(link) is some(id) { return id }
   @links.push(link)
   id = LinkId.at(@links, @links.size - 1)
@@ -120,10 +186,24 @@ fn Gauge.id_of(edit self, link: Link) -> LinkId {
 // Returns the frames behind a peak, outermost first. A function's includes its return address.
 pub fn Gauge.frames(self, peak: Peak) -> List<Frame> {
   claim result.sum(frame => frame.bytes) == peak.bytes
+  claim are_frames_of(result, peak, @openings(peak))
 
+  spec calls = @openings(peak)
   var frames = List<Frame>(), pc = peak.pc, bytes_left = peak.bytes, call = peak.call
   while call is some(id) {
     invariant frames.sum(frame => frame.bytes) + bytes_left == peak.bytes
+    invariant stored_openings(@links, call).size + frames.size == calls.size
+    invariant stored_openings(@links, call).is_prefix_of(calls)
+    invariant ends_at(peak, calls, calls.size - frames.size, pc, bytes_left)
+    invariant every at, frame in frames {
+      ends_at(
+        peak,
+        calls,
+        calls.size - at,
+        frame.pc,
+        calls[calls.size - at - 1].bytes_before + frame.bytes,
+      )
+    }
 
     link = @links[id]
     frames.push(Frame { pc, bytes: bytes_left - link.bytes_before })
@@ -141,4 +221,114 @@ pub fn Gauge.frames(self, peak: Peak) -> List<Frame> {
 // Returns the greatest depth to which this instruction grew this stack, or none if it never did.
 pub fn Gauge.deepest_at(self, stack: Size, pc: Pc) -> u32? {
   u32.of(@deepest[stack * @code_size + pc])
+}
+
+// The rest of this file has the terms that the claims use.
+
+spec fn comes_before(call: LinkId?, position: Int) -> Bool {
+  if call is some(id) { Int(id) < position } else { true }
+}
+
+// Whether this can be a later state of a gauge. A peak is only ever replaced by a higher one, and
+// the calls that have been stored never change.
+pub spec fn Gauge.follows(self, earlier: Gauge) -> Bool {
+  earlier.links.is_prefix_of(@links)
+    and earlier.peaks.size <= @peaks.size
+    and every at, peak in earlier.peaks {
+      @peaks[at] == peak
+        or (@peaks[at].context == peak.context
+          and @peaks[at].mask == peak.mask
+          and @peaks[at].bytes > peak.bytes)
+    }
+}
+
+// Whether the peaks and links that a trail refers to are its own.
+pub spec fn Gauge.tracks(self, trail: Trail) -> Bool {
+  @is_peak_of(trail.peak, trail.context, trail.mask)
+    and (every mask, at in trail.peak_by_mask { @is_peak_of(at, trail.context, mask) })
+    and are_linked(@links, trail.calls, trail.base)
+}
+
+spec fn Gauge.is_peak_of(self, at: Size, context: Context, mask: Lines) -> Bool {
+  at < @peaks.size and @peaks[at].context == context and @peaks[at].mask == mask
+}
+
+spec fn are_linked(links: [Link], calls: [Call], base: u32) -> Bool {
+  every at, call in calls {
+    if call.link is some(id) {
+      Int(id) < links.size
+        and links[Int(id)].site == call.site
+        and links[Int(id)].bytes_before == call.depth_before - base
+        and if at == 0 {
+          links[Int(id)].caller is none
+        } else {
+          calls[at - 1].link is not none and links[Int(id)].caller == calls[at - 1].link
+        }
+    }
+  }
+}
+
+// A call, and how many bytes its task or handler had on the stack when it was made.
+pub spec data Opening { site: Int, bytes_before: Int }
+
+// The calls that are in progress now, outermost first.
+pub spec fn Trail.openings(self) -> [Opening] { openings_of(@calls, @base) }
+
+spec fn openings_of(calls: [Call], base: u32) -> [Opening] {
+  calls.map(call => Opening { site: call.site, bytes_before: call.depth_before - base })
+}
+
+// The calls that are stored for a peak, outermost first.
+pub spec fn Gauge.openings(self, peak: Peak) -> [Opening] { stored_openings(@links, peak.call) }
+
+spec fn stored_openings(links: [Link], call: LinkId?) -> [Opening] {
+  decreases if call is some(id) { Int(id) + 1 } else { 0 }
+
+  id = call else return []
+  link = links.get(Int(id)) else return []
+  if not comes_before(link.caller, Int(id)) { return [] }
+  stored_openings(links, link.caller)
+    + [Opening { site: link.site, bytes_before: link.bytes_before }]
+}
+
+// Whether the trail's peak is this moment, with the calls that are now in progress.
+pub spec fn Gauge.peaks_now(self, trail: Trail, pc: Pc, depth: u32) -> Bool {
+  @peaks.get(trail.peak) is some(peak)
+    and peak.bytes == depth - trail.base
+    and peak.pc == pc
+    and @openings(peak) == trail.openings()
+}
+
+// Whether noting this moment did nothing to the trail but update its links and its choice of peak.
+spec fn Trail.is_same_as(self, before: Trail) -> Bool {
+  @context == before.context
+    and @stack == before.stack
+    and @base == before.base
+    and @openings() == before.openings()
+}
+
+spec fn Gauge.keeps_other_peaks(self, before: Gauge, trail: Trail) -> Bool {
+  every at, peak in @peaks { at == trail.peak or before.peaks.get(at) == peak }
+}
+
+// Whether each routine's frame has the bytes from where it was called to where it made the next
+// call, or reached the peak. A handler's saved registers come first.
+pub spec fn are_frames_of(frames: [Frame], peak: Peak, calls: [Opening]) -> Bool {
+  (first, saved) = if peak.context is :handler(_) { (1, 20) } else { (0, 0) }
+  frames.size == first + calls.size + 1
+    and (first == 0 or (frames[0].pc is none and frames[0].bytes == saved))
+    and every at in 0..=calls.size {
+      start = if at == 0 { saved } else { calls[at - 1].bytes_before }
+      ends_at(peak, calls, at, frames[first + at].pc, start + frames[first + at].bytes)
+    }
+}
+
+// Whether the routine that's `level` calls deep ends at this place and byte count.
+spec fn ends_at(peak: Peak, calls: [Opening], level: Int, pc: Pc?, bytes: Int) -> Bool {
+  pc is some(place)
+    and if calls.get(level) is some(call) {
+      place == call.site and bytes == call.bytes_before
+    } else {
+      place == peak.pc and bytes == peak.bytes
+    }
 }

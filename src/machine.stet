@@ -33,6 +33,7 @@ type Machine {
   cycle: Int = 0,
   is_halted: Bool = false,
 }
+  claim every thread in @threads { @board.gauge.tracks(thread.trail) }
 
 pub fn run(program: Firmware, settings: Settings) -> Run {
   var machine = Machine(program, settings)
@@ -50,6 +51,8 @@ fn Machine.new(program: Firmware, settings: Settings) -> Machine {
   var board = Board(program, settings.fill, settings.seed)
   var threads = List<Thread>(), maskable = List<Lines>()
   for context in program.contexts() {
+    invariant every thread in threads { board.gauge.tracks(thread.trail) }
+
     pc = program.entry(context)
     var trail = board.gauge.track(context, pc)
     if context is :task(number) { trail.start(number, 0) }

@@ -25,12 +25,18 @@ pub fn run(
   edit board: Board,
   budget: Int,
 ) -> Int {
+  proved require board.gauge.tracks(thread.trail)
+
+  claim board.gauge.tracks(thread.trail) and board.gauge.follows(old board.gauge)
+
   edit trail = thread.trail
   edit ram = board.memory
   stack = trail.stack
   registers[stack_pointer] = ram.stack_pointer(stack)
   var pc = thread.pc, spent = 0
   while spent < budget {
+    invariant board.gauge.tracks(trail) and board.gauge.follows(old board.gauge)
+
     thread.pc = pc
     site = pc
     instruction = code[site]
