@@ -43,9 +43,9 @@ pub type Trail {
   pub readonly context: Context,
   pub readonly stack: Size = 0,
   pub readonly mask: Lines = 0,
-  base: u32 = 0,  // The depth at which it started.
+  pub readonly base: u32 = 0,  // The depth at which it started.
   calls: List<Call> = [],
-  peak: Size,  // The position of the peak for the current mask.
+  pub readonly peak: Size,  // The position of the peak for the current mask.
   peak_by_mask: Map<Lines, Size>,
 }
 
@@ -68,7 +68,7 @@ pub fn Gauge.track(edit self, context: Context, entry: Pc) -> Trail {
 }
 
 pub fn Trail.start(edit self, stack: Size, depth: u32) {
-  require @calls.is_empty()
+  require not @is_in_function()
 
   @stack = stack
   @base = depth
@@ -79,6 +79,8 @@ pub fn Trail.push_call(edit self, site: Pc, depth_before: u32) {
 }
 
 pub fn Trail.pop_call(edit self) -> Call { @calls.pop() else panic("a function has a caller") }
+
+pub fn Trail.is_in_function(self) -> Bool { not @calls.is_empty() }
 
 // The depth at which the running routine's own bytes begin, after what was pushed to enter it.
 pub fn Trail.frame_start(self) -> u32 {
@@ -240,6 +242,11 @@ pub spec fn Gauge.follows(self, earlier: Gauge) -> Bool {
           and @peaks[at].mask == peak.mask
           and @peaks[at].bytes > peak.bytes)
     }
+}
+
+// The depth at which the trail would be back at its peak for its current mask.
+pub spec fn Gauge.ceiling(self, trail: Trail) -> Int {
+  trail.base + if @peaks.get(trail.peak) is some(peak) { peak.bytes } else { 0 }
 }
 
 // Whether the peaks and links that a trail refers to are its own.

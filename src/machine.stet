@@ -1,9 +1,13 @@
 // The whole controller: switches between tasks and handlers, and runs the system instructions.
 import ./firmware { Context, Firmware, Instruction, Pc, SystemOp }
+import ./gauge { Peak, Trail }
 import ./lines { Level, Line, Lines }
 import ./memory { Fault }
+import ./pileup
 import ./processor { Board, Registers, Thread }
 import ./scheduler { Scheduler }
+
+part proofs/machine
 
 // The limit leaves room to add a sleep or a timer's period to any cycle.
 pub type Cycles = Int where 1 <= it <= 1_000_000_000_000_000_000
@@ -36,8 +40,13 @@ type Machine {
   claim every thread in @threads { @board.gauge.tracks(thread.trail) }
 
 pub fn run(program: Firmware, settings: Settings) -> Run {
+  // No stack was ever deeper than some possible nest of the peaks that were observed.
+  claim if succeeds { result.board.is_explained(program) }
+
   var machine = Machine(program, settings)
   while machine.cycle < settings.cycles and not machine.is_halted {
+    invariant machine.is_accounted_for(program)
+
     machine.step(program, settings.cycles) catch fault {
       thread = machine.threads[machine.running()]
       fail Crash { fault, context: thread.trail.context, pc: thread.pc }
@@ -48,10 +57,18 @@ pub fn run(program: Firmware, settings: Settings) -> Run {
 }
 
 fn Machine.new(program: Firmware, settings: Settings) -> Machine {
+  require not program.tasks.is_empty()
+
+  claim result.is_accounted_for(program)
+
   var board = Board(program, settings.fill, settings.seed)
   var threads = List<Thread>(), maskable = List<Lines>()
-  for context in program.contexts() {
-    invariant every thread in threads { board.gauge.tracks(thread.trail) }
+  for done, context in program.contexts() {
+    invariant threads.size == done and maskable.size == done
+    invariant every number, thread in threads {
+      board.gauge.tracks(thread.trail)
+        and is_thread_of(program, number, thread.trail, maskable[number])
+    }
 
     pc = program.entry(context)
     var trail = board.gauge.track(context, pc)
@@ -64,6 +81,20 @@ fn Machine.new(program: Firmware, settings: Settings) -> Machine {
     }
 
     maskable.push(lines.first(program.handlers.size) & ~lines.up_to(program.priorities(), level))
+  }
+
+  prove every stack: Size { pileup.can_reach(program, board.gauge.peaks, stack, 0) } by {
+    if stack < program.tasks.size {
+      pileup.nest_reaches(
+        program,
+        board.gauge.peaks,
+        stack,
+        [board.gauge.peaks[threads[stack].trail.peak]],
+        0,
+      )
+    } else {
+      pileup.nest_reaches(program, board.gauge.peaks, stack, [], 0)
+    }
   }
 
   Machine {
@@ -86,6 +117,10 @@ fn Machine.blocked(self) -> Lines {
 
 // Decides what runs, and runs it until that might change.
 fn Machine.step(edit self, program: Firmware, last_cycle: Int) {
+  proved require @is_accounted_for(program)
+
+  claim if succeeds { @is_accounted_for(program) }
+
   @scheduler.advance(@cycle)
 
   // A task that masks any line is in a critical section, so no other task can take over.
@@ -99,19 +134,26 @@ fn Machine.step(edit self, program: Firmware, last_cycle: Int) {
     return
   }
 
+  spec before = self
+  prove before.is_accounted_for(program)
   edit thread = @threads[@running()]
   spent = processor.run(program.code, edit thread, edit @banks[@task], edit @board, until - @cycle)
   thread.cycles += spent
   @cycle += spent
+  proof stays_accounted_for(before, self, program)
   instruction = program.code[thread.pc]
   if @cycle < until and instruction.op is :system(op) {
     thread.cycles += 1
     @cycle += 1
-    @execute(op, instruction)
+    @execute(program, op, instruction)
   }
 }
 
 fn Machine.interrupt(edit self, program: Firmware, line: Line) {
+  proved require @is_accounted_for(program), not lines.has(@blocked_at(@nest.size), line)
+
+  claim @is_accounted_for(program)
+
   thread = program.tasks.size + line
   shut_out = @blocked() | ~@maskable[thread]
   return_to = @threads[@running()].pc
@@ -122,13 +164,17 @@ fn Machine.interrupt(edit self, program: Firmware, line: Line) {
   @threads[thread].pc = program.handlers[line].entry
 }
 
-fn Machine.execute(edit self, op: SystemOp, instruction: Instruction) {
+fn Machine.execute(edit self, program: Firmware, op: SystemOp, instruction: Instruction) {
+  proved require @is_accounted_for(program)
+
+  claim if succeeds { @is_accounted_for(program) }
+
   running = @running()
   value = @banks[@task][instruction.c] +% instruction.value
   mask = @threads[running].trail.mask
   match op {
     :enter => @enter()
-    :leave => return @leave()
+    :leave => return @leave(program)
     :finish => return @finish()
     :mask => @set_mask(mask | u16(value))
     :unmask => @set_mask(mask & ~u16(value))
@@ -142,9 +188,14 @@ fn Machine.execute(edit self, op: SystemOp, instruction: Instruction) {
   }
 
   @threads[running].pc += 1
+  proof stays_accounted_for(old self, self, program)
 }
 
 fn Machine.set_mask(edit self, wanted: Lines) {
+  proved require @running_is_within_peak()
+
+  claim @only_ran_since(old self)
+
   running = @running()
   mask = wanted & @maskable[running]
   edit thread = @threads[running]
@@ -170,6 +221,10 @@ fn Machine.finish(edit self) {
 }
 
 fn Machine.enter(edit self) {
+  proved require @running_is_within_peak()
+
+  claim if succeeds { @only_ran_since(old self) }
+
   top = @nest.last() else panic("only an interrupt reaches `enter`")
   edit thread = @threads[top.thread]
   stack = thread.trail.stack
@@ -181,10 +236,17 @@ fn Machine.enter(edit self) {
   @board.gauge.note_growth(edit thread.trail, thread.pc, thread.pc, depth)
 }
 
-fn Machine.leave(edit self) {
+fn Machine.leave(edit self, program: Firmware) {
+  proved require @is_accounted_for(program)
+
+  claim if succeeds { @is_accounted_for(program) }
+
   top = @nest.last() else panic("only a handler has `leave`")
+  if @threads[top.thread].trail.is_in_function() { panic("a function has no `leave`") }
   processor.check_balanced(@threads[top.thread].trail, @board.memory)
   @set_mask(0)
+  proof stays_accounted_for(old self, self, program)
+  spec before = self
 
   stack = @threads[top.thread].trail.stack
   base = @board.memory.depth(stack) - firmware.entry_bytes
@@ -194,4 +256,5 @@ fn Machine.leave(edit self) {
 
   processor.check_return_address(@board.memory.pop(stack, base), top.return_to)
   _ = @nest.pop()
+  proof leaving_is_accounted_for(before, self, program)
 }

@@ -1,16 +1,15 @@
 // Says which peaks can be on a stack together. Only claims use this.
 import ./firmware { Firmware }
-import ./gauge { Peak }
-import ./lines
+import ./gauge { Gauge, Peak }
+import ./lines { Line }
 
-// `upper` has to be a handler's peak, that outranks `lower` and isn't masked by it.
-pub spec fn can_interrupt(program: Firmware, upper: Peak, lower: Peak) -> Bool {
-  upper.context is :handler(line)
-    and line < program.handlers.size
-    and not lines.has(lower.mask, line)
-    and if lower.context is :handler(other) {
-      other < program.handlers.size
-        and program.handlers[line].priority > program.handlers[other].priority
+// A handler can interrupt a peak if it outranks it, and isn't masked by it.
+pub spec fn lets_in(program: Firmware, peak: Peak, line: Line) -> Bool {
+  line < program.handlers.size
+    and not lines.has(peak.mask, line)
+    and if peak.context is :handler(own) {
+      own < program.handlers.size
+        and program.handlers[line].priority > program.handlers[own].priority
     } else {
       true
     }
@@ -19,7 +18,9 @@ pub spec fn can_interrupt(program: Firmware, upper: Peak, lower: Peak) -> Bool {
 // Whether each peak can interrupt all those that come before it.
 pub spec fn can_nest(program: Firmware, nest: [Peak]) -> Bool {
   every upper in 0..nest.size {
-    every lower in 0..upper { can_interrupt(program, nest[upper], nest[lower]) }
+    every lower in 0..upper {
+      nest[upper].context is :handler(line) and lets_in(program, nest[lower], line)
+    }
   }
 }
 
@@ -50,4 +51,83 @@ pub spec fn is_worst(program: Firmware, observed: [Peak], stack: Int, nest: [Pea
       other.sum(peak => peak.bytes) <= nest.sum(peak => peak.bytes)
     }
   }
+}
+
+// Whether some possible nest is at least this deep.
+pub spec fn can_reach(program: Firmware, observed: [Peak], stack: Int, depth: Int) -> Bool {
+  opaque
+
+  any nest: List<Peak> {
+    is_possible(program, observed, stack, nest) and depth <= nest.sum(peak => peak.bytes)
+  }
+}
+
+pub proof fn nest_reaches(
+  program: Firmware,
+  observed: [Peak],
+  stack: Int,
+  nest: List<Peak>,
+  depth: Int,
+) {
+  require nest.size <= 1 << 48,
+    is_possible(program, observed, stack, nest),
+    depth <= nest.sum(peak => peak.bytes)
+
+  claim can_reach(program, observed, stack, depth)
+}
+
+pub proof fn reaches_less(program: Firmware, observed: [Peak], stack: Int, depth: Int, less: Int) {
+  claim if less <= depth and can_reach(program, observed, stack, depth) {
+    can_reach(program, observed, stack, less)
+  }
+}
+
+pub proof fn worst_is_enough(
+  program: Firmware,
+  observed: [Peak],
+  stack: Int,
+  worst: [Peak],
+  depth: Int,
+) {
+  require is_worst(program, observed, stack, worst), can_reach(program, observed, stack, depth)
+
+  claim depth <= worst.sum(peak => peak.bytes)
+}
+
+// What a gauge's peaks can reach, they can still reach later, since they only get higher.
+pub proof fn still_reaches(
+  program: Firmware,
+  earlier: Gauge,
+  later: Gauge,
+  stack: Int,
+  depth: Int,
+) {
+  require later.follows(earlier), can_reach(program, earlier.peaks, stack, depth)
+
+  claim can_reach(program, later.peaks, stack, depth)
+
+  prove every nest: List<Peak> {
+    if is_possible(program, earlier.peaks, stack, nest) and depth <= nest.sum(peak => peak.bytes) {
+      can_reach(program, later.peaks, stack, depth)
+    }
+  } by {
+    raised = nest.map(peak => later.peaks.get(earlier.peaks.find(peak) else 0) else peak)
+    prove every at, peak in nest {
+      raised[at].context == peak.context
+        and raised[at].mask == peak.mask
+        and raised[at].bytes >= peak.bytes
+        and later.peaks.has(raised[at])
+    }
+
+    higher_peaks_add_up(nest, raised)
+    nest_reaches(program, later.peaks, stack, raised, depth)
+  }
+}
+
+proof fn higher_peaks_add_up(nest: [Peak], raised: [Peak]) {
+  require nest.size == raised.size, every at, peak in nest { peak.bytes <= raised[at].bytes }
+
+  claim nest.sum(peak => peak.bytes) <= raised.sum(peak => peak.bytes)
+
+  if nest.size > 0 { higher_peaks_add_up(nest[1..], raised[1..]) }
 }

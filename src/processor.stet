@@ -3,6 +3,7 @@ import random { Rng }
 import ./firmware { Firmware, Instruction, Pc, code_base, stack_pointer }
 import ./gauge { Gauge, Trail }
 import ./memory { Fault, Memory }
+import ./pileup
 
 pub type Registers = [u32; 10]
 
@@ -16,6 +17,30 @@ pub fn Board.new(program: Firmware, fill: u8, seed: u64) -> Board {
   Board { memory: Memory(program, fill), gauge: Gauge(program), inputs: random.stream(seed, 0) }
 }
 
+// Whether no stack has been deeper than a possible nest of the gauge's peaks.
+pub spec fn Board.is_explained(self, program: Firmware) -> Bool {
+  every stack: Size {
+    pileup.can_reach(program, @gauge.peaks, stack, @memory.high_water(stack))
+  }
+}
+
+// Whether the gauge missed nothing that one thread did since `before`. Its stack has been no deeper
+// than its peak shows, and no other stack has moved.
+pub spec fn Board.has_noted(self, trail: Trail, before: Board, trail_before: Trail) -> Bool {
+  ceiling = @gauge.ceiling(trail)
+  @gauge.follows(before.gauge)
+    and trail.context == trail_before.context
+    and trail.stack == trail_before.stack
+    and trail.base == trail_before.base
+    and @memory.in_use(trail.stack) <= ceiling
+    and @memory.high_water(trail.stack) <= max(before.memory.high_water(trail.stack), ceiling)
+    and every other: Size {
+      other == trail.stack
+        or (@memory.in_use(other) == before.memory.in_use(other)
+          and @memory.high_water(other) == before.memory.high_water(other))
+    }
+}
+
 // Runs until the budget of cycles is spent or a system instruction is next, and returns the cycles
 // that it took. After a fault, the thread is at the instruction that caused it.
 pub fn run(
@@ -26,8 +51,10 @@ pub fn run(
   budget: Int,
 ) -> Int {
   proved require board.gauge.tracks(thread.trail)
+  proved require board.memory.in_use(thread.trail.stack) <= board.gauge.ceiling(thread.trail)
 
   claim board.gauge.tracks(thread.trail) and board.gauge.follows(old board.gauge)
+  claim if succeeds { board.has_noted(thread.trail, old board, old thread.trail) }
 
   edit trail = thread.trail
   edit ram = board.memory
@@ -35,7 +62,7 @@ pub fn run(
   registers[stack_pointer] = ram.stack_pointer(stack)
   var pc = thread.pc, spent = 0
   while spent < budget {
-    invariant board.gauge.tracks(trail) and board.gauge.follows(old board.gauge)
+    invariant board.gauge.tracks(trail) and board.has_noted(trail, old board, old thread.trail)
 
     thread.pc = pc
     site = pc

@@ -20,6 +20,10 @@ pub type Scheduler {
   // Nothing changes before this cycle, unless the firmware changes it.
   pub readonly next_event: Int = 0,
 }
+  claim if @ready_task is some(task) { task < @tasks.size }
+  claim every method { @tasks.size == old @tasks.size }
+
+pub spec fn Scheduler.task_count(self) -> Int { @tasks.size }
 
 pub fn Scheduler.new(program: Firmware, seed: u64) -> Scheduler {
   var alarms = List<Alarm>()

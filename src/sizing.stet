@@ -20,6 +20,8 @@ pub type Estimate {
 
 // Returns an estimate for each stack.
 pub fn estimates(program: Firmware, board: Board, margin: Percent) -> List<Estimate> {
+  proved require board.is_explained(program)
+
   claim result.size == program.stacks.size
   claim every stack, estimate in result {
     pileup.is_worst(program, board.gauge.peaks, stack, estimate.nest)
@@ -28,21 +30,19 @@ pub fn estimates(program: Firmware, board: Board, margin: Percent) -> List<Estim
 
   piles = Nesting(program.priorities(), board.gauge.peaks.filter_map(peak => layer_of(peak)))
   List.filled_by(program.stacks.size, stack => {
-    Estimate(
-      worst_nest(program, board.gauge.peaks, piles, stack),
-      board.memory.reached(stack),
-      margin,
-    )
+    nest = worst_nest(program, board.gauge.peaks, piles, stack)
+    reached = board.memory.reached(stack)
+    proof pileup.worst_is_enough(program, board.gauge.peaks, stack, nest, reached)
+    Estimate(nest, reached, margin)
   })
 }
 
 fn Estimate.new(nest: [Peak], reached: u32, margin: Percent) -> Estimate {
+  proved require reached <= nest.sum(peak => peak.bytes)
+
   claim result.nest == nest and result.reached == reached
 
   worst = u32(nest.sum(peak => Int(peak.bytes)))
-
-  // The two are measured separately, and what really happened is one of the possible nests.
-  if worst < reached { panic("the worst case is below a depth that was reached") }
   Estimate { nest, reached, worst, suggested: with_margin(worst, margin) }
 }
 
