@@ -43,6 +43,9 @@ pub fn run(program: Firmware, settings: Settings) -> Run {
   // No stack was ever deeper than some possible nest of the peaks that were observed.
   claim if succeeds { result.board.is_explained(program) }
 
+  // No fault is passed over.
+  claim if succeeds { Machine.step never failed }
+
   var machine = Machine(program, settings)
   while machine.cycle < settings.cycles and not machine.is_halted {
     invariant machine.is_accounted_for(program)
@@ -120,6 +123,7 @@ fn Machine.step(edit self, program: Firmware, last_cycle: Int) {
   proved require @is_accounted_for(program)
 
   claim if succeeds { @is_accounted_for(program) }
+  claim if succeeds { processor.run never failed and Machine.execute never failed }
 
   @scheduler.advance(@cycle)
 

@@ -61,6 +61,23 @@ fn crash_message(file: Str, program: Firmware, crash: Crash) -> Text {
 }
 
 fn main() -> u8 {
+  // The report is written from the worst nests of the firmware, with the margin that was asked for.
+  claim before report.text(program, _, found) {
+    last cli.read<Options> returned options and found.is_of(program, options.margin)
+  }
+
+  // Nothing but that report is printed, and never after a crash.
+  claim before io.write_stdout(bytes) {
+    machine.run never failed and last report.text returned printed and bytes == printed.bytes
+  }
+
+  claim never uses Console except [io.write_stdout, cli.read, cli.report]
+  claim never uses Stdout except [io.write_stdout, cli.read, cli.report]
+  claim if machine.run failed { result == 3 }
+
+  // Apart from `--help`, it only exits with 0 if the firmware passes.
+  claim result != 0 or cli.report called or last survey.Survey.passes returned true
+
   options = cli.read<Options>("headroom") catch e { return cli.report(e) }
   file = options.firmware.text()
   text = io.read_text(options.firmware.path()) catch e { return stop(:bad_input, e.unquoted()) }

@@ -26,6 +26,7 @@ pub fn estimates(program: Firmware, board: Board, margin: Percent) -> List<Estim
   claim every stack, estimate in result {
     pileup.is_worst(program, board.gauge.peaks, stack, estimate.nest)
       and estimate.reached == board.memory.high_water(stack)
+      and has_margin(estimate.worst, margin, estimate.suggested)
   }
 
   piles = Nesting(program.priorities(), board.gauge.peaks.filter_map(peak => layer_of(peak)))
@@ -41,15 +42,19 @@ fn Estimate.new(nest: [Peak], reached: u32, margin: Percent) -> Estimate {
   proved require reached <= nest.sum(peak => peak.bytes)
 
   claim result.nest == nest and result.reached == reached
+  claim has_margin(result.worst, margin, result.suggested)
 
   worst = u32(nest.sum(peak => Int(peak.bytes)))
   Estimate { nest, reached, worst, suggested: with_margin(worst, margin) }
 }
 
+// Whether `size` is the smallest whole number of words that has the margin.
+pub spec fn has_margin(bytes: Int, margin: Int, size: Int) -> Bool {
+  size % 4 == 0 and (size - 4) * 100 < bytes * (100 + margin) <= size * 100
+}
+
 fn with_margin(bytes: u32, margin: Percent) -> Int {
-  // It's the smallest whole number of words that has the margin.
-  claim result % 4 == 0
-  claim (result - 4) * 100 < bytes * (100 + margin) <= result * 100
+  claim has_margin(bytes, margin, result)
 
   (Int(bytes) * (100 + margin)).ceil_div(100).round_up(word_bytes)
 }

@@ -3,6 +3,7 @@ import ./firmware { Context, Firmware, Pc }
 import ./gauge { Gauge }
 import ./machine { Settings }
 import ./paint { Reading }
+import ./pileup
 import ./sizing { Estimate, Percent }
 
 pub type Fit = overflowed | can_overflow | short_of_margin | fits
@@ -18,7 +19,28 @@ pub data Survey {
   skipped: List<Pc>,
 }
 
+// Whether each of the firmware's stacks has its declared size, its worst nest and its margin.
+pub spec fn Survey.is_of(self, program: Firmware, margin: Percent) -> Bool {
+  @stacks.size == program.stacks.size and every number, stack in @stacks {
+    stack.name == program.stacks[number].name
+      and stack.declared == program.stacks[number].declared
+      and pileup.is_worst(program, @measured.peaks, number, stack.estimate.nest)
+      and sizing.has_margin(stack.estimate.worst, margin, stack.estimate.suggested)
+  }
+}
+
 pub fn of(program: Firmware, settings: Settings, margin: Percent) -> Survey {
+  claim if succeeds { result.is_of(program, margin) }
+
+  // The peaks and depths are those of the run.
+  claim if succeeds {
+    last machine.run returned run
+      and result.measured.peaks == run.board.gauge.peaks
+      and every number, stack in result.stacks {
+        stack.estimate.reached == run.board.memory.high_water(number)
+      }
+  }
+
   run = machine.run(program, settings)
   var stacks = List<StackSurvey>()
   for number, estimate in sizing.estimates(program, run.board, margin) {
