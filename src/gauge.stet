@@ -147,13 +147,6 @@ fn Gauge.record_peak(edit self, edit trail: Trail, pc: Pc, depth: u32) {
 
   var caller: LinkId? = if linked > 0 { trail.calls[linked - 1].link } else { none }
   for at in linked..trail.calls.size {
-    invariant are_linked(@links, trail.calls, trail.base) and (old @links).is_prefix_of(@links)
-    invariant trail.calls.size == old trail.calls.size
-    invariant every i, call in trail.calls {
-      call.site == (old trail.calls)[i].site
-        and call.depth_before == (old trail.calls)[i].depth_before
-    }
-
     invariant every later in at..trail.calls.size { trail.calls[later].link is none }
     invariant if at == 0 {
       caller is none

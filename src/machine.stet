@@ -48,6 +48,7 @@ pub fn run(program: Firmware, settings: Settings) -> Run {
 
   var machine = Machine(program, settings)
   while machine.cycle < settings.cycles and not machine.is_halted {
+    // Every step keeps this, and proofs/machine.stet says what it means.
     invariant machine.is_accounted_for(program)
 
     machine.step(program, settings.cycles) catch fault {
@@ -95,8 +96,6 @@ fn Machine.new(program: Firmware, settings: Settings) -> Machine {
         [board.gauge.peaks[threads[stack].trail.peak]],
         0,
       )
-    } else {
-      pileup.nest_reaches(program, board.gauge.peaks, stack, [], 0)
     }
   }
 

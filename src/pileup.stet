@@ -76,12 +76,6 @@ pub proof fn nest_reaches(
   claim can_reach(program, observed, stack, depth)
 }
 
-pub proof fn reaches_less(program: Firmware, observed: [Peak], stack: Int, depth: Int, less: Int) {
-  claim if less <= depth and can_reach(program, observed, stack, depth) {
-    can_reach(program, observed, stack, less)
-  }
-}
-
 pub proof fn worst_is_enough(
   program: Firmware,
   observed: [Peak],

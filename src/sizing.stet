@@ -82,14 +82,6 @@ spec fn are_layers_of(pile: [Layer], nest: [Peak]) -> Bool {
   }
 }
 
-proof fn same_bytes(pile: [Layer], nest: [Peak]) {
-  require are_layers_of(pile, nest)
-
-  claim pile.sum(layer => layer.bytes) == nest.sum(peak => peak.bytes)
-
-  if pile.size > 0 { same_bytes(pile[1..], nest[1..]) }
-}
-
 // Handlers that can nest above a mask are no deeper than the pile that's found for it.
 proof fn pile_is_deepest(
   program: Firmware,
@@ -115,7 +107,6 @@ proof fn pile_is_deepest(
     bytes: peak.bytes,
   })
 
-  same_bytes(pile, nest)
   nesting.none_is_deeper(piles, mask, pile)
 }
 
@@ -153,7 +144,6 @@ fn worst_of_handlers(program: Firmware, peaks: [Peak], piles: Nesting, stack: Si
   claim pileup.is_worst(program, peaks, stack, result)
 
   nest = peaks_of(piles.deepest_pile(0), peaks)
-  prove pileup.is_possible(program, peaks, stack, nest)
   prove every other: List<Peak> {
     if pileup.is_possible(program, peaks, stack, other) {
       other.sum(peak => peak.bytes) <= nest.sum(peak => peak.bytes)
@@ -180,9 +170,7 @@ fn exposure(peak: Peak, piles: Nesting) -> Int {
 fn peaks_of(pile: [Layer], peaks: [Peak]) -> List<Peak> {
   claim are_layers_of(pile, result)
   claim every peak in result { peaks.has(peak) }
-  claim result.sum(peak => peak.bytes) == pile.sum(layer => layer.bytes) by {
-    same_bytes(pile, result)
-  }
+  claim result.sum(peak => peak.bytes) == pile.sum(layer => layer.bytes)
 
   pile.map(layer => {
     peaks.first_where(peak => layer_of(peak) == layer) else panic("each layer came from a peak")

@@ -6,19 +6,6 @@ pub proof fn calls_are_kept(earlier: Gauge, later: Gauge, peak: Peak) {
   require later.follows(earlier), earlier.peaks.has(peak)
 
   claim later.openings(peak) == earlier.openings(peak)
-
-  openings_are_kept(earlier.links, later.links, peak.call)
-}
-
-proof fn openings_are_kept(earlier: [Link], later: [Link], call: LinkId?) {
-  require earlier.is_prefix_of(later), comes_before(call, earlier.size)
-  decreases if call is some(id) { Int(id) + 1 } else { 0 }
-
-  claim stored_openings(later, call) == stored_openings(earlier, call)
-
-  if call is some(id) and comes_before(earlier[Int(id)].caller, Int(id)) {
-    openings_are_kept(earlier, later, earlier[Int(id)].caller)
-  }
 }
 
 proof fn links_give_calls(links: [Link], calls: [Call], base: u32, count: Int) {

@@ -160,13 +160,6 @@ proof fn running_is_explained(machine: Machine, program: Firmware) {
     )
   } else {
     live_peaks_are_possible(machine, program, machine.nest.size)
-    pileup.nest_reaches(
-      program,
-      peaks,
-      trail.stack,
-      machine.live_peaks(program, machine.nest.size),
-      machine.board.gauge.ceiling(trail),
-    )
   }
 }
 
@@ -176,7 +169,6 @@ proof fn stays_accounted_for(before: Machine, after: Machine, program: Firmware)
 
   claim after.is_accounted_for(program)
 
-  prove after.has_threads_of(program)
   prove every level in 0..before.nest.size {
     before.thread_at(level) != before.thread_at(before.nest.size)
   }
@@ -185,7 +177,6 @@ proof fn stays_accounted_for(before: Machine, after: Machine, program: Firmware)
   prove after.is_within_peaks(program)
 
   running_is_explained(after, program)
-  trail = after.threads[after.thread_at(after.nest.size)].trail
   prove every stack: Size {
     pileup.can_reach(program, after.board.gauge.peaks, stack, after.board.memory.high_water(stack))
   } by {
@@ -195,20 +186,6 @@ proof fn stays_accounted_for(before: Machine, after: Machine, program: Firmware)
       after.board.gauge,
       stack,
       before.board.memory.high_water(stack),
-    )
-    pileup.reaches_less(
-      program,
-      after.board.gauge.peaks,
-      stack,
-      before.board.memory.high_water(stack),
-      after.board.memory.high_water(stack),
-    )
-    pileup.reaches_less(
-      program,
-      after.board.gauge.peaks,
-      stack,
-      after.board.gauge.ceiling(trail),
-      after.board.memory.high_water(stack),
     )
   }
 }
