@@ -17,7 +17,12 @@ pub type Priorities = List<Level> where it.size <= max_lines
 
 pub fn only(line: Line) -> Lines { u16(1) << line }
 
-pub fn has(set: Lines, line: Line) -> Bool { (set & only(line)) != 0 }
+pub fn has(set: Lines, line: Line) -> Bool {
+  // The claims about masks all rest on this function, so it has a claim of its own.
+  claim result == (((set >> line) & 1) == 1)
+
+  (set & only(line)) != 0
+}
 
 // Returns the lines below `count`.
 pub fn first(count: Int) -> Lines {
