@@ -21,6 +21,9 @@
 - A task's mask doesn't lower a shared interrupt stack's worst case, since every task starts unmasked.
 - A task or handler has a peak for each mask that it used. The report gives the frames of its
   highest, and of any other that's part of a worst case. Equal frames in a row share a line.
+- Of equal peaks, the report gives the one whose mask was used first. Of equal worst cases, it may
+  give any.
+- A handler counts as having run once it's entered, even if the run ends before its first instruction.
 - A function's frame includes its return address.
 - Paint is read to the byte, over the whole 64 KiB and not just the declared size. Each `+N` in that
   section is how far one place goes beyond the reading, so they don't add up.

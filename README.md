@@ -40,19 +40,42 @@ Busy firmware runs at 100 to 250 million cycles a second. Combining the peaks is
 there are tens of thousands of different masks: the most that the controller allows takes about 20 s.
 
 ## What's proved
-- In the pile of handlers that's found for a task's mask, each has a higher priority than all that
-  are beneath it, and isn't masked by any of them or by the task.
-- No such pile of the observed peaks is deeper, and the task's peak that's chosen to go under it
-  gives the greatest total. Picking out each stack's peaks for that search is only tested.
-- A peak's frames add up to its byte count, and a worst case's peaks add up to its total. That each
-  frame has the right share, and that they're printed so, is only tested.
-- A suggested size is at least the worst case, and firmware passes only if every stack has that size.
+These hold for any firmware, seed and length of run. They start from the assembled firmware, and end
+at the numbers that the report is written from.
+
+- **A suggested size is never below a depth that was reached.** RAM keeps the deepest that each
+  stack pointer has been, apart from the gauge, and the worst case is at least that. The suggested
+  size is the worst case plus the margin that was asked for, rounded up to a word.
+- **A worst case is possible.** It's made of recorded peaks that belong on that stack, and they add
+  up to its total. Each handler in it outranks all that are beneath it, and none of those masks it.
+- **No possible nest of the recorded peaks is deeper.** That each peak has exactly the bytes that
+  its task or handler used with that mask is only tested.
+- **A peak's frames add up to its byte count, and each has its own share:** the bytes from where it
+  was called to where it made the next call. The calls are those that were in progress when the peak
+  was recorded. That the processor tells the gauge the right place and depth for a call is only
+  tested.
+- **The paint's reading names each instruction that the gauge saw go deeper,** and no other. That
+  the gauge has each instruction's depth, and RAM the deepest write, is only tested, as is the cause
+  given.
+- **After a crash, nothing is written to standard output,** and the exit code is 3. Finding the
+  crash and its line is only tested.
+- **Firmware passes just when every stack has its suggested size** and no task or handler is listed
+  as never having run. Otherwise the exit code isn't 0. Making that list is only tested.
+
+The proofs say nothing about a run that panics, which a bug in the command could cause.
 
 ## What's checked on every run
-- The worst case is no less than the depth that was reached, which is measured separately. If it
-  were less, the command would stop without suggesting anything.
+The proofs rely on two things that the assembler sees to: there's at least one task, and a handler
+only ends once its calls have returned. If either were false, the command would stop with no sizes.
 
 ## What's only tested
-- The controller, the peaks, the paint and the printed sizes are compared, on generated firmware,
-  with a plain controller that steps one cycle at a time and tries every nest.
-- The assembler, each kind of crash and the report's wording are tested by examples.
+A plain controller in the tests reads the source for itself, steps one cycle at a time, searches for
+the deepest nest in its own way and writes its own report. The command is compared with it on
+generated firmware, which has every instruction, loops, recursion, calls through a register, and up
+to 16 tasks and 16 handlers. Those runs are short, at most 1,000 cycles. The comparison covers:
+- the assembler, the controller, RAM, and every peak and its frames
+- every word of the printed report, with different margins and fills, and the exit code
+- each kind of crash, with its line and its message
+
+The assembler's errors, the options and the report's spacing are tested by examples. Scripts run the
+built command for a billion cycles, and on firmware at the controller's limits.
