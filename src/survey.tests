@@ -33,3 +33,19 @@ test "stack use that never ran is listed" {
   )
   expect found.skipped == [2, 4] and found.passes()
 }
+
+// Returns a survey of firmware whose handler needs 420 bytes, from cycle 50 on.
+fn cut_short(more: Str, cycles: Int) -> Survey {
+  text = """
+    task a priority 1 stack 40 | spin: jump spin
+    interrupt deep priority 1 every 50 | reserve 400 | release 400 | ret
+    {more}
+    """
+  of(assembler.assemble(text.replace("|", "\n")), Settings { cycles }, 0)
+}
+
+test "a handler that was entered but got no further never ran" {
+  found =
+    each(cut_short("", 51), cut_short("interrupt storm priority 2 every 2 first 51 | ret", 1000))
+  expect found.never_ran == [:handler(0)] and not found.passes()
+}
