@@ -137,7 +137,6 @@ fn Plain.tick(edit self) {
     _ = @pending.swap_remove(line)
     return_to = @live().pc
     @handlers.push(@entered(line))
-    @has_run.add(:handler(line))
     @push(u32(code_start + return_to))
     for register in [3, 2, 1, 0] { @push(@tasks[@current].registers[register]) }
     @live().frames[1].bytes = 0

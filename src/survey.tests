@@ -1,3 +1,4 @@
+import random
 import ./assembler
 
 fn surveyed(text: Str) -> Survey {
@@ -48,4 +49,26 @@ test "a handler that was entered but got no further never ran" {
   found =
     each(cut_short("", 51), cut_short("interrupt storm priority 2 every 2 first 51 | ret", 1000))
   expect found.never_ran == [:handler(0)] and not found.passes()
+}
+
+// Each task and handler begins with its only `reserve`, so it has run just if that was measured.
+test "whenever a run ends, what never ran is what had nothing measured" (seed: u64) {
+  var rng = random.new(seed), text = ""
+  body = "reserve 8\nrelease 8\nret\n"
+  for number in 0..rng.between(1, 2) {
+    text.add("task t{number} priority {rng.between(1, 2)} stack 999\n{body}")
+  }
+
+  for line in 0..rng.between(1, 3) {
+    timer = "every {rng.between(1, 20)} first {rng.below(12)}"
+    text.add("interrupt h{line} priority {rng.between(1, 3)} {timer}\n{body}")
+  }
+
+  program = assembler.assemble(text)
+  for cycles in 1..=20 {
+    found = of(program, Settings { cycles }, 0)
+    unmeasured: List<Text> = found.skipped.map(pc => program.origins[pc].routine)
+    expect found.never_ran.map(context => "{program.name(context)}") == unmeasured
+    expect found.passes() == unmeasured.is_empty()
+  }
 }
