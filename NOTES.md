@@ -23,7 +23,7 @@
   highest, and of any other that's part of a worst case. Equal frames in a row share a line.
 - Of equal peaks, the report gives the one whose mask was used first. Of equal worst cases, it may
   give any.
-- A handler counts as having run once it's entered, even if the run ends before its first instruction.
+- A task or handler counts as having run once it has run an instruction. Being entered isn't enough.
 - A function's frame includes its return address.
 - Paint is read to the byte, over the whole 64 KiB and not just the declared size. Each `+N` in that
   section is how far one place goes beyond the reading, so they don't add up.

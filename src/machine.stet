@@ -141,12 +141,12 @@ fn Machine.step(edit self, program: Firmware, last_cycle: Int) {
   prove before.is_accounted_for(program)
   edit thread = @threads[@running()]
   spent = processor.run(program.code, edit thread, edit @banks[@task], edit @board, until - @cycle)
-  thread.cycles += spent
+  thread.instructions += spent
   @cycle += spent
   proof stays_accounted_for(before, self, program)
   instruction = program.code[thread.pc]
   if @cycle < until and instruction.op is :system(op) {
-    thread.cycles += 1
+    if op is not :enter { thread.instructions += 1 }
     @cycle += 1
     @execute(program, op, instruction)
   }

@@ -7,8 +7,8 @@ import ./pileup
 
 pub type Registers = [u32; 10]
 
-// A task or a handler.
-pub data Thread { trail: Trail, pc: Pc, cycles: Int = 0 }
+// A task or a handler. `instructions` counts those that it has run, and entering it isn't one.
+pub data Thread { trail: Trail, pc: Pc, instructions: Int = 0 }
 
 // What all the threads share.
 pub data Board { memory: Memory, gauge: Gauge, inputs: Rng }

@@ -54,10 +54,11 @@ pub fn of(program: Firmware, settings: Settings, margin: Percent) -> Survey {
     })
   }
 
+  idle = run.threads.filter(thread => thread.instructions == 0)
   Survey {
     cycles: run.cycles,
     stacks,
-    never_ran: run.threads.filter(thread => thread.cycles == 0).map(thread => thread.trail.context),
+    never_ran: idle.map(thread => thread.trail.context),
     skipped: skipped_growth(program, run.board.gauge),
     measured: take run.board.gauge,
   }
