@@ -193,3 +193,12 @@ test "reckless firmware has every kind of crash" {
 
   expect Fault.all.filter(fault => not seen.has(fault.message)) == []
 }
+
+test "a suggested size above 64 KiB can be declared" with scenarios {
+  with_tool(() => {
+    text = "task a priority 1 stack 65536 | reserve 60000 | halt"
+    expect gauge(text, "--margin 20").stdout.contains("72000  short of the margin: add 6464")
+    mended = gauge(text.replace("65536", "72000"), "--margin 20")
+    expect mended.stderr == "" and mended.exit_code == 0
+  })
+}
