@@ -72,3 +72,28 @@ test "whenever a run ends, what never ran is what had nothing measured" (seed: u
     expect found.passes() == unmeasured.is_empty()
   }
 }
+
+// The peaks never meet in the run, so together they can be far more than one stack can grow to.
+test "firmware passes once it declares the sizes that were suggested" (seed: u64, margin: Percent) {
+  var rng = random.new(seed), rest = some_stack_use(edit rng)
+  for line in 0..rng.between(0, 8) {
+    rest.add("interrupt h{line} priority {line + 1} every 999 first {10 + 10 * line}\n")
+    rest.add(some_stack_use(edit rng))
+  }
+
+  first = with_sizes(List.filled(each(1, 2), 0), rest, margin)
+  expect with_sizes(first.stacks.map(stack => stack.estimate.suggested), rest, margin).passes()
+}
+
+fn some_stack_use(edit rng: random.Rng) -> Text {
+  bytes = 4 * rng.between(0, 16_000)
+  "reserve {bytes}\nrelease {bytes}\nret\n"
+}
+
+// `sizes` has the task's, and then the interrupt stack's if there's one. `rest` is the task's code
+// and the handlers.
+fn with_sizes(sizes: List<Int>, rest: Str, margin: Percent) -> Survey {
+  shared_stack = if sizes.get(1) is some(size) { "interrupt_stack {size}\n" } else { "" }
+  text = "{shared_stack}task a priority 1 stack {sizes[0]}\n{rest}"
+  of(assembler.assemble(text), Settings { cycles: 200 }, margin)
+}
