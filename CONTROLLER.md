@@ -5,7 +5,8 @@ read but not assigned. Every instruction takes one cycle. There's room for 16 ta
 65,536 instructions and 64 KiB of data.
 
 Stacks grow downward. While it's measured, each can grow to 64 KiB whatever size was declared, so
-one that's too small is measured to its full depth.
+one that's too small is measured to its full depth. A larger size can be declared, since a worst
+case or a margin can call for one.
 
 ## Declarations
 Firmware is a text file with one statement on each line. `;` begins a comment, and numbers are

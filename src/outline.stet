@@ -83,9 +83,8 @@ fn Outline.begin(edit self, header: Statement, name: Str, kind: Kind, symbol: Sy
   @routines.push(Routine { name, kind, line: header.line })
 }
 
-fn stack_size(edit statement: Statement) -> Size {
-  statement.number("a stack size", 0, firmware.region_bytes)
-}
+// This isn't limited to a region, since a worst case or its margin can be larger than one.
+fn stack_size(edit statement: Statement) -> Size { statement.number("a stack size", 0, max_word) }
 
 // task NAME priority N stack BYTES
 fn Outline.add_task(edit self, edit statement: Statement) {

@@ -43,7 +43,8 @@ test problem {
   "ret"                                  => "1: expected a declaration, such as `task`, but found `ret`"
   "task a priority 0"                    => "1: expected a priority from 1 to 255, but found `0`"
   "task a priority 1"                    => "1: expected `stack`, but found the end of the line"
-  "task a priority 1 stack 65537"        => "1: expected a stack size from 0 to 65,536, but found `65537`"
+  "task a priority 1 stack 0xffffffff"   => "accepted"
+  "task a priority 1 stack 0x100000000"  => "1: expected a stack size from 0 to 4,294,967,295, but found `0x100000000`"
   "func a b"                             => "1: expected the end of the line, but found `b`"
   "func a\ndata a 4"                     => "2: `a` is already defined"
   "func a\nx:\nx:"                       => "3: `x` is already defined"
