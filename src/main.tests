@@ -202,3 +202,13 @@ test "a suggested size above 64 KiB can be declared" with scenarios {
     expect mended.stderr == "" and mended.exit_code == 0
   })
 }
+
+test "the stack pointer can be stored" with scenarios {
+  with_tool(() => {
+    result = gauge("""
+      data saved 4 | task a priority 1 stack 8
+      {each("store", "storeb")} sp, [saved] | halt
+      """)
+    expect result.stderr == "" and result.exit_code == 0
+  })
+}
