@@ -56,3 +56,26 @@ test problem {
   "wake low"                   => "10: `low` isn't a task"
   "ret r0"                     => "10: expected the end of the line, but found `r0`"
 }
+
+// These have every instruction that takes a register. IN is one that it reads, and OUT one that it
+// assigns.
+test "`sp` can be wherever a register is read, and nowhere that one is assigned" {
+  for (names, operands) in [
+    ("mov", "OUT, IN"),
+    ("add sub mul div rem and or xor shl shr", "OUT, IN, IN"),
+    ("load loadb", "OUT, [IN]"),
+    ("store storeb", "IN, [IN]"),
+    ("input pop getmask", "OUT"),
+    ("beq bne blt bge", "IN, IN, top"),
+    ("push reserve release call setmask sleep", "IN"),
+  ] {
+    for name in names.words() {
+      body = "top: {name} {operands}\nret"
+      expect problem(body.replace("IN", "sp").replace("OUT", "r0")) == "accepted"
+      if operands.contains("OUT") {
+        expect problem(body.replace("IN", "r0").replace("OUT", "sp"))
+          == "10: expected one of r0 to r7, but found `sp`"
+      }
+    }
+  }
+}
