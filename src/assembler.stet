@@ -107,7 +107,8 @@ fn instruction(plan: Outline, routine: Routine, take statement: Statement) -> In
       (made.c, made.value) = value(plan, edit statement)
     }
     :register_address => {
-      made.a = register(edit statement)
+      is_store = op is :store | :storeb
+      made.a = if is_store { source_register(edit statement) } else { register(edit statement) }
       statement.keyword("[")
       (made.c, made.value) = value(plan, edit statement)
       statement.keyword("]")

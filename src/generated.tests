@@ -126,7 +126,10 @@ fn Writer.stack_use(edit self) -> (Text, Text) {
       "reserve {bytes} | storeb r{@rng.below(4)}, [sp + {@rng.below(bytes)}]",
       "release {bytes}",
     )
-    2 => ("reserve {bytes} | store {@pick("r1 r1 sp")}, [sp]", "load r2, [sp + {bytes - 4}] | release {bytes}")
+    2 => (
+      "reserve {bytes} | store {@pick("r1 r1 sp")}, [sp]",
+      "load r2, [sp + {bytes - 4}] | release {bytes}",
+    )
     3 => ("input r2 | and r2, r2, 0x1c | reserve r2 | push r2", "pop r2 | release r2")
     4 => {
       again = @label()
