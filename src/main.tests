@@ -212,3 +212,10 @@ test "the stack pointer can be stored" with scenarios {
     expect result.stderr == "" and result.exit_code == 0
   })
 }
+
+test "a label can be called `data`" with scenarios {
+  with_tool(() => {
+    result = gauge("task a priority 1 stack 8 | jump data | data: halt")
+    expect result.stderr == "" and result.exit_code == 0
+  })
+}
