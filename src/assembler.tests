@@ -79,3 +79,34 @@ test "`sp` can be wherever a register is read, and nowhere that one is assigned"
     }
   }
 }
+
+const language_words = """
+  task interrupt func data const interrupt_stack priority stack every first all upto r0 r7 sp
+  mov add sub mul div rem and or xor shl shr load loadb store storeb input jump beq bne blt bge
+  push pop reserve release call ret mask unmask getmask setmask raise sleep wait wake halt
+  """
+
+test "a word of the language is as good a label as any other" {
+  text = "{declarations}\nNAME: beq r0, r1, NAME\njump NAME\nfunc f\nNAME:\njump NAME"
+  expected = assemble(text.replace("NAME", "top"))
+  for word in language_words.words() { expect assemble(text.replace("NAME", word)) == expected }
+}
+
+test "a word of the language is as good a name as any other, unless it's refused as reserved" {
+  text = "{declarations}\n" + each(
+    "call NAME\nret\nfunc NAME\nret",
+    "load r0, [NAME]\nret\ndata NAME 4",
+    "push NAME\nret\nconst NAME 4",
+    "wake NAME\nret\ntask NAME priority 1 stack 0\nret",
+    "mask NAME\nraise NAME\nret\ninterrupt NAME priority 1\nret",
+  )
+  expected = assemble(text.replace("NAME", "other")).code
+  for word in language_words.words() {
+    named = text.replace("NAME", word)
+    if word is "r0" | "r7" | "sp" | "all" | "upto" | "interrupt_stack" {
+      expect assemble(named) fails SourceError { .. }
+    } else {
+      expect assemble(named).code == expected
+    }
+  }
+}
