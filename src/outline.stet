@@ -44,6 +44,9 @@ pub fn of(text: Str) -> Outline {
 }
 
 fn Outline.add(edit self, take statement: Statement) {
+  // A label can have any name, even one that would begin a declaration.
+  if statement.is_at_label() { return @add_instruction(statement) }
+
   if statement.eat("task") {
     @add_task(edit statement)
   } else if statement.eat("interrupt") {

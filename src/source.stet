@@ -70,9 +70,13 @@ pub fn Statement.name(edit self, what: Str) -> Text {
   @words[@at - 1]
 }
 
+pub fn Statement.is_at_label(self) -> Bool {
+  @is_at_name() and @words.get(@at + 1) is some(next) and next == ":"
+}
+
 // Reads `NAME:`, if that comes next.
 pub fn Statement.label(edit self) -> Text? {
-  if not (@is_at_name() and @words.get(@at + 1) is some(next) and next == ":") { return none }
+  if not @is_at_label() { return none }
   @at += 2
   @words[@at - 2]
 }
