@@ -32,12 +32,13 @@ pub spec fn Survey.is_of(self, program: Firmware, margin: Percent) -> Bool {
 pub fn of(program: Firmware, settings: Settings, margin: Percent) -> Survey {
   claim if succeeds { result.is_of(program, margin) }
 
-  // The peaks and depths are those of the run.
+  // The peaks, their calls, the depths and the paint are those of the run.
   claim if succeeds {
     last machine.run returned run
-      and result.measured.peaks == run.board.gauge.peaks
+      and identical(result.measured, run.board.gauge)
       and every number, stack in result.stacks {
         stack.estimate.reached == run.board.memory.high_water(number)
+          and stack.paint == paint.read(program, run.board, number, settings.fill)
       }
   }
 
