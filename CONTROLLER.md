@@ -2,7 +2,7 @@
 
 It has 32-bit little-endian words, registers `r0` to `r7`, and a stack pointer `sp` that can be
 read but not assigned. Every instruction takes one cycle. There's room for 16 tasks, 16 interrupts,
-65,536 instructions and 64 KiB of data.
+65,536 instructions and 64 KiB of data. Each `interrupt` line takes the room of one instruction.
 
 Stacks grow downward. While it's measured, each can grow to 64 KiB whatever size was declared, so
 one that's too small is measured to its full depth. A larger size can be declared, since a worst

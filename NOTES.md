@@ -5,7 +5,11 @@
   task's by default, or one shared stack if the firmware declares `interrupt_stack`.
 - SPEC.md gives no safety margin. As RAM is short, none is added unless `--margin` asks for one.
 - A handler that never ran has no measured peak. It's counted with its saved registers alone, and
-  the run doesn't pass. Code that a task or handler skipped is only listed, and the run can pass.
+  the run doesn't pass. Code that a task or handler skipped is only listed, and the run can pass,
+  even if it ended partway through a handler's first turn. Should skipped stack use fail the run?
+- Only a `push`, `reserve` or `call` that never ran anywhere is listed. So a rare branch that unmasks
+  at a deep point, or one that only another task took, can need more stack with no warning. Should
+  the report list all the code that each task and handler skipped?
 
 ## Rules that must always hold
 1. A suggested size is never below a depth that the stack actually reached.
@@ -27,4 +31,8 @@
 - A function's frame includes its return address.
 - Paint is read to the byte, over the whole 64 KiB and not just the declared size. Each `+N` in that
   section is how far one place goes beyond the reading, so they don't add up.
+- A place "holds the same value as the fill" if anything was ever written that deep or deeper, so
+  that another fill could show it. Otherwise it's "reserved, but never written".
+- A `mask` that covers no interrupt, such as `mask all` in firmware that has none, masks nothing. So
+  it doesn't keep other tasks out.
 - The same firmware and options always give the same report.

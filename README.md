@@ -26,7 +26,8 @@ went, and `worst` is the deepest possible nest. `suggested` adds the margin, in 
 
 **It measures only the paths that ran.** A deeper recursion or a branch that wasn't taken can need
 more. The report lists each `push`, `reserve` and `call` that never ran, so read that before you
-shrink a stack. [CONTROLLER.md](CONTROLLER.md) says how to write firmware.
+shrink a stack. It doesn't list an `unmask` or `setmask` that never ran, though one could let an
+interrupt in on top of a peak. [CONTROLLER.md](CONTROLLER.md) says how to write firmware.
 
 | Exit code | Meaning |
 |-|-|
