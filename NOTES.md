@@ -1,12 +1,7 @@
 # Notes
 
 ## Open questions
-- SPEC.md doesn't say whose stack a handler uses. Both usual designs are offered: the interrupted
-  task's by default, or one shared stack if the firmware declares `interrupt_stack`.
-- SPEC.md gives no safety margin. As RAM is short, none is added unless `--margin` asks for one.
-- A handler that never ran has no measured peak. It's counted with its saved registers alone, and
-  the run doesn't pass. Code that a task or handler skipped is only listed, and the run can pass,
-  even if it ended partway through a handler's first turn. Should skipped stack use fail the run?
+- A run can pass though it ended partway through a handler's first turn. Should it fail?
 - Only a `push`, `reserve` or `call` that never ran anywhere is listed. So a rare branch that unmasks
   at a deep point, or one that only another task took, can need more stack with no warning. Should
   the report list all the code that each task and handler skipped?
@@ -20,6 +15,8 @@
 6. Firmware that crashes gets an error with its line, and never a set of sizes.
 
 ## Other rules
+- Handlers use the interrupted task's stack, unless the firmware declares `interrupt_stack`.
+- The margin is 0 unless `--margin` asks for one.
 - The worst case assumes that any interrupt can arrive wherever it's allowed in, whatever its timer
   says, and even if only `raise` triggers it.
 - A task's mask doesn't lower a shared interrupt stack's worst case, since every task starts unmasked.
@@ -28,6 +25,7 @@
 - Of equal peaks, the report gives the one whose mask was used first. Of equal worst cases, it may
   give any.
 - A task or handler counts as having run once it has run an instruction. Being entered isn't enough.
+  One that never ran fails the run, and such a handler is counted with its saved registers alone.
 - A function's frame includes its return address.
 - Paint is read to the byte, over the whole 64 KiB and not just the declared size. Each `+N` in that
   section is how far one place goes beyond the reading, so they don't add up.
