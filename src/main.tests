@@ -219,3 +219,17 @@ test "a label can be called `data`" with scenarios {
     expect result.stderr == "" and result.exit_code == 0
   })
 }
+
+test "a run that ends in a handler's first turn fails" with scenarios {
+  with_tool(() => {
+    text = """
+      task main priority 1 stack 40 | top: | jump top
+      interrupt h priority 1 every 98 | mov r0, 1 | reserve 400 | release 400 | ret
+      """
+    result = gauge(text, "--cycles 100")
+    expect result.exit_code == 1
+    expect section_lines(result.stdout, "NOT MEASURED")[0]
+      == "interrupt h (priority 1) never finished"
+    expect result.stdout.ends_with("\nFAIL: not every handler finished.\n")
+  })
+}
