@@ -1,5 +1,6 @@
 // These tests run the real main on a simulated machine.
 import server/scenarios { CommandResult, run_command, write_file }
+import ./branching
 import ./generated
 import ./memory { Fault }
 import ./plain { Plain }
@@ -170,6 +171,16 @@ test "the whole report and the exit code are the plain controller's" (
   set_time_limit(120s)
   fill: u8 = if is_zero_fill { 0 } else { 0xa5 }
   with_tool(() => expect_plain_report(generated.firmware_text(seed), 1000, seed, fill, margin))
+}
+
+test "wherever a run ends or gets stuck, the report is the plain controller's" (seed: u64)
+    with scenarios {
+  set_time_limit(120s)
+  text = branching.firmware_text(seed)
+  with_tool(() => {
+    for cycles in 1..=40 { expect_plain_report(text, cycles, seed, 0xa5, 0) }
+    expect_plain_report(text, 300, seed, 0xa5, 0)
+  })
 }
 
 test "the example's report is the plain controller's" with scenarios {

@@ -40,6 +40,7 @@ pub data Plain {
   // The deepest that each instruction grew each stack.
   growth: Map<(Int, Int), Int> = Map(),
   has_run: Set<Context> = Set(),
+  finished_handlers: Set<Context> = Set(),
   executed: Set<Int> = Set(),
 }
 
@@ -287,7 +288,10 @@ fn Plain.execute(edit self) {
     }
     "wait" => @wait()
     "wake" => @wake(position_of(@program.tasks, words[1]))
-    "halt" => @is_halted = true
+    "halt" => {
+      @is_halted = true
+      if not @handlers.is_empty() { @finished_handlers.add(@live().context) }
+    }
     else => @set(words[1], arithmetic(words[0], @value(words[2..3]), @value(words[3..])))
   }
 }
@@ -339,6 +343,7 @@ fn Plain.leave_routine(edit self) {
     for register in register_names[..4] { @set(register, @restore()) }
     beneath = [@tasks[@current].live] + @handlers
     @check_return_to(beneath[beneath.size - 2].pc)
+    @finished_handlers.add(@live().context)
     _ = @handlers.pop()
   } else {
     @check_may_stop()

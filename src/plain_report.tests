@@ -38,6 +38,10 @@ pub fn of(model: Plain, seed: u64, margin: Int, nests: [List<PeakKey>]) -> Expec
   var reasons = List<Text>()
   if not small.is_empty() { reasons.push("too little stack for {small.join(", ")}") }
   if not idle.is_empty() { reasons.push("not every task and handler ran") }
+  if contexts(model).any(context => is_unfinished(model, context)) {
+    reasons.push("not every handler finished")
+  }
+
   verdict = if reasons.is_empty() {
     "PASS: every stack has its suggested size."
   } else {
@@ -52,10 +56,7 @@ pub fn of(model: Plain, seed: u64, margin: Int, nests: [List<PeakKey>]) -> Expec
   lines += sizes + [""]
   lines += section("WORST CASES", worst_cases) + section("PEAKS", peaks(model, nests))
   lines += section("WHERE PAINT FALLS SHORT", paint)
-  lines += section(
-    "NOT MEASURED",
-    idle.map(context => "{title(model, (context, []))} never ran") + skipped(model),
-  )
+  lines += section("NOT MEASURED", incomplete(model) + skipped(model))
   Expected { lines: lines + [verdict], passes: reasons.is_empty() }
 }
 
@@ -146,6 +147,21 @@ fn paint_gaps(model: Plain, stack: Int, worst: Int) -> List<Text> {
 
   if rows.is_empty() { return [] }
   ["{model.program.stacks[stack].name}: paint shows {painted} bytes"] + rows
+}
+
+fn is_unfinished(model: Plain, context: Context) -> Bool {
+  context is :handler(_) and model.has_run.has(context) and not model.finished_handlers.has(context)
+}
+
+fn incomplete(model: Plain) -> List<Text> {
+  var lines = List<Text>()
+  for context in contexts(model) {
+    name = title(model, (context, []))
+    if not model.has_run.has(context) { lines.push("{name} never ran") }
+    if is_unfinished(model, context) { lines.push("{name} never finished") }
+  }
+
+  lines
 }
 
 fn skipped(model: Plain) -> List<Text> {

@@ -73,6 +73,22 @@ test "whenever a run ends, what never ran is what had nothing measured" (seed: u
   }
 }
 
+// Each handler has only one path, and they can all nest, so the stack that they need is known.
+test "wherever a run ends, a stack that's too small for its handlers never passes" (seed: u64) {
+  var rng = random.new(seed), handlers = "", needed = 0
+  for line in 0..rng.between(1, 3) {
+    bytes = 4 * rng.between(1, 100)
+    timer = "every {rng.between(5, 40)} first {rng.below(20)}"
+    delay = "mov r0, 1\n".repeat(rng.below(4))
+    handlers.add("interrupt h{line} priority {line + 1} {timer}\n{delay}call f{line}\nret\n")
+    handlers.add("func f{line}\nreserve {bytes}\nrelease {bytes}\nret\n")
+    needed += 24 + bytes
+  }
+
+  program = assembler.assemble("task a priority 1 stack {needed - 1}\nret\n{handlers}")
+  for cycles in 1..=50 { expect not of(program, Settings { cycles }, 0).passes() }
+}
+
 // The peaks never meet in the run, so together they can be far more than one stack can grow to.
 test "firmware passes once it declares the sizes that were suggested" (seed: u64, margin: Percent) {
   var rng = random.new(seed), rest = some_stack_use(edit rng)
