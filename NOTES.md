@@ -1,7 +1,6 @@
 # Notes
 
 ## Open questions
-- A run can pass though it ended partway through a handler's first turn. Should it fail?
 - Only a `push`, `reserve` or `call` that never ran anywhere is listed. So a rare branch that unmasks
   at a deep point, or one that only another task took, can need more stack with no warning. Should
   the report list all the code that each task and handler skipped?
@@ -13,6 +12,7 @@
 4. The frames listed for a peak add up to its exact byte count.
 5. Wherever a stack went deeper than its fill pattern shows, the report names the place.
 6. Firmware that crashes gets an error with its line, and never a set of sizes.
+7. Firmware never passes unless every handler has finished a turn.
 
 ## Other rules
 - Handlers use the interrupted task's stack, unless the firmware declares `interrupt_stack`.
@@ -26,6 +26,8 @@
   give any.
 - A task or handler counts as having run once it has run an instruction. Being entered isn't enough.
   One that never ran fails the run, and such a handler is counted with its saved registers alone.
+- A handler has finished once any turn of it has ended, by its own `ret`, or by a `halt` that it ran
+  itself or in a function. A `halt` doesn't finish the handlers beneath it. Tasks needn't finish.
 - A function's frame includes its return address.
 - Paint is read to the byte, over the whole 64 KiB and not just the declared size. Each `+N` in that
   section is how far one place goes beyond the reading, so they don't add up.

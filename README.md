@@ -31,8 +31,8 @@ interrupt in on top of a peak. [CONTROLLER.md](CONTROLLER.md) says how to write 
 
 | Exit code | Meaning |
 |-|-|
-| 0 | Every stack has its suggested size, and every task and handler ran |
-| 1 | A stack is too small, or a task or handler never ran |
+| 0 | Every stack has its suggested size, every task ran, and every handler finished a turn |
+| 1 | A stack is too small, a task or handler never ran, or a handler never finished |
 | 2 | The options or the firmware couldn't be read |
 | 3 | The firmware crashed |
 | 4 | The report couldn't be written |
@@ -61,7 +61,7 @@ at the numbers that the report is written from.
 - **After a crash, nothing is written to standard output,** and the exit code is 3. Finding the
   crash and its line is only tested.
 - **Firmware passes just when every stack has its suggested size** and no task or handler is listed
-  as never having run. Otherwise the exit code isn't 0. Making that list is only tested.
+  as never having run or finished. Otherwise the exit code isn't 0. Making that list is only tested.
 
 The proofs say nothing about a run that panics, which a bug in the command could cause.
 

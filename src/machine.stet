@@ -147,6 +147,7 @@ fn Machine.step(edit self, program: Firmware, last_cycle: Int) {
   instruction = program.code[thread.pc]
   if @cycle < until and instruction.op is :system(op) {
     if op is not :enter { thread.instructions += 1 }
+    if op is :leave | :finish | :halt { thread.has_finished = true }
     @cycle += 1
     @execute(program, op, instruction)
   }

@@ -8,7 +8,8 @@ import ./pileup
 pub type Registers = [u32; 10]
 
 // A task or a handler. `instructions` counts those that it has run, and entering it isn't one.
-pub data Thread { trail: Trail, pc: Pc, instructions: Int = 0 }
+// It has finished once any turn of it has ended, by its own `ret` or by a `halt`.
+pub data Thread { trail: Trail, pc: Pc, instructions: Int = 0, has_finished: Bool = false }
 
 // What all the threads share.
 pub data Board { memory: Memory, gauge: Gauge, inputs: Rng }

@@ -142,7 +142,13 @@ fn paint_gaps(program: Firmware, stack: StackSurvey) -> Text? {
 }
 
 fn unmeasured(program: Firmware, found: Survey) -> List<Text> {
-  var entries = found.never_ran.map(context => "{title(program, context)} never ran\n")
+  var entries = List<Text>()
+  for context in program.contexts() {
+    name = title(program, context)
+    if found.never_ran.has(context) { entries.push("{name} never ran\n") }
+    if found.never_finished.has(context) { entries.push("{name} never finished\n") }
+  }
+
   for group in found.skipped.chunks_by(pc => program.origins[pc].routine[..]) {
     numbers = group.map(pc => "{program.origins[pc].line}")
     noun = if group.size == 1 { "line" } else { "lines" }
@@ -162,5 +168,6 @@ fn verdict(found: Survey) -> Text {
     found.stacks.filter(stack => stack.fit() is not :fits).map(stack => stack.name)
   if not small.is_empty() { reasons.push("too little stack for {small.join(", ")}") }
   if not found.never_ran.is_empty() { reasons.push("not every task and handler ran") }
+  if not found.never_finished.is_empty() { reasons.push("not every handler finished") }
   "FAIL: {reasons.join("; ")}.\n"
 }

@@ -15,6 +15,8 @@ pub data Survey {
   stacks: List<StackSurvey>,
   measured: Gauge,
   never_ran: List<Context>,
+  // The handlers that ran, but never came to the end of a turn.
+  never_finished: List<Context>,
   // The instructions that would have grown a stack, if they had run.
   skipped: List<Pc>,
 }
@@ -56,10 +58,15 @@ pub fn of(program: Firmware, settings: Settings, margin: Percent) -> Survey {
   }
 
   idle = run.threads.filter(thread => thread.instructions == 0)
+  unfinished = run.threads.filter(thread => {
+    thread.trail.context is :handler(_) and thread.instructions > 0 and not thread.has_finished
+  })
+
   Survey {
     cycles: run.cycles,
     stacks,
     never_ran: idle.map(thread => thread.trail.context),
+    never_finished: unfinished.map(thread => thread.trail.context),
     skipped: skipped_growth(program, run.board.gauge),
     measured: take run.board.gauge,
   }
@@ -91,6 +98,7 @@ pub fn StackSurvey.fit(self) -> Fit {
 pub fn Survey.passes(self) -> Bool {
   claim result
     == (@never_ran.is_empty()
+      and @never_finished.is_empty()
       and every stack in @stacks { stack.declared >= stack.estimate.suggested })
 
   // Firmware that overflowed a stack never passes.
@@ -98,5 +106,7 @@ pub fn Survey.passes(self) -> Bool {
     every stack in @stacks { stack.declared >= stack.estimate.reached }
   }
 
-  @never_ran.is_empty() and @stacks.all(stack => stack.fit() is :fits)
+  @never_ran.is_empty()
+    and @never_finished.is_empty()
+    and @stacks.all(stack => stack.fit() is :fits)
 }

@@ -1,5 +1,6 @@
 import random
 import ./assembler
+import ./plain
 
 fn surveyed(text: Str) -> Survey {
   of(assembler.assemble(text.replace("|", "\n")), Settings { cycles: 200 }, 10)
@@ -69,7 +70,8 @@ test "whenever a run ends, what never ran is what had nothing measured" (seed: u
     found = of(program, Settings { cycles }, 0)
     unmeasured: List<Text> = found.skipped.map(pc => program.origins[pc].routine)
     expect found.never_ran.map(context => "{program.name(context)}") == unmeasured
-    expect found.passes() == unmeasured.is_empty()
+    finished = plain.run(text, cycles, 1, 0xa5).finished_handlers
+    expect found.passes() == (unmeasured.is_empty() and finished.size == program.handlers.size)
   }
 }
 
