@@ -244,3 +244,29 @@ test "a run that ends in a handler's first turn fails" with scenarios {
     expect result.stdout.ends_with("\nFAIL: not every handler finished.\n")
   })
 }
+
+test "an `unmask` that a task skipped is listed" with scenarios {
+  with_tool(() => {
+    text = """
+      task main priority 1 stack 400 | mask all | reserve 300 | beq r0, 0, skip | unmask all
+      skip: | release 300 | unmask all | sleep 500 | halt
+      interrupt h priority 1 every 100 | reserve 300 | release 300 | ret
+      """
+    result = gauge(text, "--cycles 1000")
+    expect result.exit_code == 0
+    expect result.stdout.contains("\nNOT MEASURED\ntask main skipped main, line 5\n\nPASS")
+  })
+}
+
+test "a branch that only another task took is listed" with scenarios {
+  with_tool(() => {
+    text = """
+      task a priority 2 stack 8 | mov r0, 0 | call f | ret
+      task b priority 1 stack 204 | mov r0, 1 | call f | ret
+      func f | beq r0, 0, out | reserve 200 | release 200 | out: | ret
+      """
+    result = gauge(text, "--cycles 100")
+    expect result.exit_code == 0
+    expect result.stdout.contains("\nNOT MEASURED\ntask a skipped f, lines 11-12\n\nPASS")
+  })
+}
