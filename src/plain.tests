@@ -41,7 +41,9 @@ pub data Plain {
   growth: Map<(Int, Int), Int> = Map(),
   has_run: Set<Context> = Set(),
   finished_handlers: Set<Context> = Set(),
-  executed: Set<Int> = Set(),
+  // Who ran each instruction, and who called each function.
+  executed: Set<(Context, Int)> = Set(),
+  called: Set<(Context, Text)> = Set(),
 }
 
 pub fn run(text: Str, cycles: Int, seed: u64, fill: u8) -> Plain {
@@ -254,7 +256,7 @@ fn Plain.execute(edit self) {
   line = copy @program.code[@live().pc]
   words = line.words
   @has_run.add(@live().context)
-  @executed.add(@live().pc)
+  @executed.add((@live().context, @live().pc))
   @frame().pc = @live().pc
   @live().pc += 1
   match words[0] {
@@ -329,6 +331,7 @@ fn Plain.call(edit self, address: Int) {
   @push(u32(code_start + @live().pc))
   @frame().bytes -= 4  // The return address belongs to the callee.
   @live().pc = address - code_start
+  @called.add((@live().context, @program.code[@live().pc].routine))
   @live().frames.push(PlainFrame { pc: @live().pc, bytes: 4 })
 }
 

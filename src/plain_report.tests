@@ -165,14 +165,36 @@ fn incomplete(model: Plain) -> List<Text> {
 }
 
 fn skipped(model: Plain) -> List<Text> {
-  var by_routine = Map<Text, List<Text>>()
-  for pc, line in model.program.code {
-    if line.words[0] is "push" | "reserve" | "call" and not model.executed.has(pc) {
-      by_routine.get_or_insert(line.routine, []).push("{line.number}")
+  var lines = List<Text>()
+  for context in contexts(model).filter(each => model.has_run.has(each)) {
+    var by_routine = Map<Text, List<Int>>()
+    for pc, line in model.program.code {
+      is_its_code = line.routine == model.name(context) or model.called.has((context, line.routine))
+      if is_its_code and line.words[0] != "interrupt" and not model.executed.has((context, pc)) {
+        by_routine.get_or_insert(line.routine, []).push(pc)
+      }
+    }
+
+    for routine, pcs in by_routine {
+      noun = if pcs.size == 1 { "line" } else { "lines" }
+      lines.push("{title(model, (context, []))} skipped {routine}, {noun} {ranges(model, pcs)}")
     }
   }
 
-  by_routine.map((routine, numbers) => {
-    "{routine}: stack use at {if numbers.size == 1 { "line" } else { "lines" }} {numbers.join(", ")} never ran"
-  })
+  lines
+}
+
+// An instruction is only written if it begins or ends a range.
+fn ranges(model: Plain, pcs: [Int]) -> Text {
+  var text = ""
+  for pc in pcs {
+    number = model.program.code[pc].number
+    if not pcs.has(pc - 1) {
+      text.add(", {number}")
+    } else if not pcs.has(pc + 1) {
+      text.add("-{number}")
+    }
+  }
+
+  text.trim_prefix(", ")
 }
