@@ -1,10 +1,5 @@
 # Notes
 
-## Open questions
-- Only a `push`, `reserve` or `call` that never ran anywhere is listed. So a rare branch that unmasks
-  at a deep point, or one that only another task took, can need more stack with no warning. Should
-  the report list all the code that each task and handler skipped?
-
 ## Rules that must always hold
 1. A suggested size is never below a depth that the stack actually reached.
 2. Handlers that can't interrupt one another, by priority or by masking, are never stacked together.
@@ -13,6 +8,8 @@
 5. Wherever a stack went deeper than its fill pattern shows, the report names the place.
 6. Firmware that crashes gets an error with its line, and never a set of sizes.
 7. Firmware never passes unless every handler has finished a turn.
+8. An instruction is listed as skipped by a task or handler that ran just when it's in that one's
+   code, or in a function that it called, and that one never ran it.
 
 ## Other rules
 - Handlers use the interrupted task's stack, unless the firmware declares `interrupt_stack`.
@@ -28,6 +25,12 @@
   One that never ran fails the run, and such a handler is counted with its saved registers alone.
 - A handler has finished once any turn of it has ended, by its own `ret`, or by a `halt` that it ran
   itself or in a function. A `halt` doesn't finish the handlers beneath it. Tasks needn't finish.
+- A function is called once a `call` of it has run, at any depth or through a register, even if none
+  of its own instructions has. An `interrupt` line is never listed as skipped.
+- NOT MEASURED lists what never ran or never finished, and then what was skipped. In both, tasks come
+  before handlers, each in the order declared. One that never ran gets no other line.
+- Skipped code has a line for each routine, in the file's order. Skipped instructions in a row make a
+  range, which blank lines, comments and labels don't break.
 - A function's frame includes its return address.
 - Paint is read to the byte, over the whole 64 KiB and not just the declared size. Each `+N` in that
   section is how far one place goes beyond the reading, so they don't add up.

@@ -25,9 +25,11 @@ The first report includes this. [examples/pump.txt](examples/pump.txt) has all o
 went, and `worst` is the deepest possible nest. `suggested` adds the margin, in whole words.
 
 **It measures only the paths that ran.** A deeper recursion or a branch that wasn't taken can need
-more. The report lists each `push`, `reserve` and `call` that never ran, so read that before you
-shrink a stack. It doesn't list an `unmask` or `setmask` that never ran, though one could let an
-interrupt in on top of a peak. [CONTROLLER.md](CONTROLLER.md) says how to write firmware.
+more. Under NOT MEASURED, the report lists every instruction that each task and handler skipped, in
+its own code and in the functions that it called. That doesn't fail the run, so read it before you
+shrink a stack. **Even lines that all ran may need more stack in another order or with other values.**
+
+[CONTROLLER.md](CONTROLLER.md) says how to write firmware.
 
 | Exit code | Meaning |
 |-|-|

@@ -45,7 +45,6 @@ logger: paint shows 56 bytes
     +76  log_number, line 59: reserved, but never written
 
 NOT MEASURED
-regulate: stack use at line 39 never ran
-shut_down: stack use at lines 52, 53 never ran
+task control skipped regulate, line 39
 
 FAIL: too little stack for control.

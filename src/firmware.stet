@@ -84,7 +84,7 @@ pub data Instruction {
 }
 
 // Where an instruction came from.
-pub data Origin { routine: Text, line: Int }
+pub data Origin { routine: Text, routine_start: Pc, line: Int }
 
 pub data Stack { name: Text, declared: Size }
 

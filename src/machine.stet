@@ -1,4 +1,5 @@
 // The whole controller: switches between tasks and handlers, and runs the system instructions.
+import ./coverage { Coverage }
 import ./firmware { Context, Firmware, Instruction, Pc, SystemOp }
 import ./gauge { Peak, Trail }
 import ./lines { Level, Line, Lines }
@@ -77,7 +78,7 @@ fn Machine.new(program: Firmware, settings: Settings) -> Machine {
     pc = program.entry(context)
     var trail = board.gauge.track(context, pc)
     if context is :task(number) { trail.start(number, 0) }
-    threads.push(Thread { trail, pc })
+    threads.push(Thread { trail, coverage: Coverage(program), pc })
     level = if context is :handler(line) {
       program.handlers[line].priority
     } else {
@@ -141,13 +142,12 @@ fn Machine.step(edit self, program: Firmware, last_cycle: Int) {
   prove before.is_accounted_for(program)
   edit thread = @threads[@running()]
   spent = processor.run(program.code, edit thread, edit @banks[@task], edit @board, until - @cycle)
-  thread.instructions += spent
   @cycle += spent
   proof stays_accounted_for(before, self, program)
   instruction = program.code[thread.pc]
   if @cycle < until and instruction.op is :system(op) {
-    if op is not :enter { thread.instructions += 1 }
-    if op is :leave | :finish | :halt { thread.has_finished = true }
+    if op is not :enter { thread.coverage.ran[thread.pc] = true }
+    if op is :leave | :finish | :halt { thread.coverage.has_finished = true }
     @cycle += 1
     @execute(program, op, instruction)
   }

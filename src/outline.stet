@@ -12,6 +12,7 @@ pub data Routine {
   name: Text,
   kind: Kind,
   line: Int,
+  start: Pc,
   body: List<Statement> = [],
   labels: Map<Text, Pc> = Map(),
 }
@@ -83,7 +84,7 @@ fn Outline.new_name(self, edit statement: Statement) -> Text {
 
 fn Outline.begin(edit self, header: Statement, name: Str, kind: Kind, symbol: Symbol) {
   @symbols[name] = symbol
-  @routines.push(Routine { name, kind, line: header.line })
+  @routines.push(Routine { name, kind, line: header.line, start: @next_pc() })
 }
 
 // This isn't limited to a region, since a worst case or its margin can be larger than one.
@@ -112,7 +113,7 @@ fn Outline.add_handler(edit self, edit statement: Statement) {
   timer = read_timer(edit statement)
   @begin(statement, name, :handler, :handler(line))
   @firmware.handlers.push(Handler { name, priority, entry: @next_pc(), timer })
-  @place(statement, name)  // This is for the `enter` that the assembler adds.
+  @place(statement)  // This is for the `enter` that the assembler adds.
 }
 
 fn read_priority(edit statement: Statement) -> u8 {
@@ -154,17 +155,22 @@ fn Outline.add_instruction(edit self, take statement: Statement) {
     if statement.peek() is none { return }
   }
 
-  @place(statement, @routines[last].name)
+  @place(statement)
   @routines[last].body.push(statement)
 }
 
-// Gives the statement the next position in the code.
-fn Outline.place(edit self, statement: Statement, routine: Str) {
+// Gives the statement the next position in the code, as part of the latest routine.
+fn Outline.place(edit self, statement: Statement) {
   if @next_pc() == firmware.max_instructions {
     fail statement.error(
       "the controller has room for {firmware.max_instructions.with_commas()} instructions"
     )
   }
 
-  @firmware.origins.push(Origin { routine, line: statement.line })
+  routine = @routines[@routines.size - 1]
+  @firmware.origins.push(Origin {
+    routine: routine.name,
+    routine_start: routine.start,
+    line: statement.line,
+  })
 }

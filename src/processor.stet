@@ -1,5 +1,6 @@
 // Runs the ordinary instructions of one task or handler. This is the hot loop.
 import random { Rng }
+import ./coverage { Coverage }
 import ./firmware { Firmware, Instruction, Pc, code_base, stack_pointer }
 import ./gauge { Gauge, Trail }
 import ./memory { Fault, Memory }
@@ -7,9 +8,8 @@ import ./pileup
 
 pub type Registers = [u32; 10]
 
-// A task or a handler. `instructions` counts those that it has run, and entering it isn't one.
-// It has finished once any turn of it has ended, by its own `ret` or by a `halt`.
-pub data Thread { trail: Trail, pc: Pc, instructions: Int = 0, has_finished: Bool = false }
+// A task or a handler.
+pub data Thread { trail: Trail, coverage: Coverage, pc: Pc }
 
 // What all the threads share.
 pub data Board { memory: Memory, gauge: Gauge, inputs: Rng }
@@ -59,6 +59,7 @@ pub fn run(
 
   edit trail = thread.trail
   edit ram = board.memory
+  edit ran = thread.coverage.ran[..code.size]
   stack = trail.stack
   registers[stack_pointer] = ram.stack_pointer(stack)
   var pc = thread.pc, spent = 0
@@ -111,6 +112,7 @@ pub fn run(
       }
       :call => {
         pc = function_at(code, value)
+        thread.coverage.called[pc] = true
         trail.push_call(site, ram.depth(stack))
         board.gauge.note_growth(edit trail, site, pc, ram.push(stack, address_of(site + 1)))
         registers[stack_pointer] = ram.stack_pointer(stack)
@@ -125,6 +127,7 @@ pub fn run(
       :system(_) => return spent
     }
 
+    ran[site] = true
     spent += 1
   }
 

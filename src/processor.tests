@@ -5,7 +5,7 @@ fn r0_after(body: Str) -> u32 {
   program =
     assembler.assemble("data cell 8\ntask main priority 1 stack 0\n{body.replace("|", "\n")}")
   var board = Board(program, 0xa5, 1), registers = [u32(0); 10]
-  var thread = Thread { trail: board.gauge.track(:task(0), 0), pc: 0 }
+  var thread = Thread { trail: board.gauge.track(:task(0), 0), coverage: Coverage(program), pc: 0 }
   _ = run(program.code, edit thread, edit registers, edit board, 100_000)
   expect program.code[thread.pc].op is :system(:halt)
   registers[0]

@@ -4,7 +4,7 @@ import ./firmware { Context, Firmware, Pc }
 import ./gauge { Frame, Peak }
 import ./lines
 import ./machine { Settings }
-import ./survey { StackSurvey, Survey }
+import ./survey { Skipped, StackSurvey, Survey }
 
 pub fn text(program: Firmware, settings: Settings, found: Survey) -> Text {
   heading = "Ran {found.cycles.with_commas()} cycles with seed {settings.seed} and fill 0x{settings.fill.hex(2)}. Sizes are in bytes.\n"
@@ -149,15 +149,28 @@ fn unmeasured(program: Firmware, found: Survey) -> List<Text> {
     if found.never_finished.has(context) { entries.push("{name} never finished\n") }
   }
 
-  for group in found.skipped.chunks_by(pc => program.origins[pc].routine[..]) {
-    numbers = group.map(pc => "{program.origins[pc].line}")
+  entries + found.skipped.flat_map(skipped => skipped_routines(program, skipped))
+}
+
+fn skipped_routines(program: Firmware, skipped: Skipped) -> List<Text> {
+  name = title(program, skipped.context)
+  skipped.instructions.chunks_by(pc => program.origins[pc].routine_start).map(group => {
     noun = if group.size == 1 { "line" } else { "lines" }
-    entries.push(
-      "{program.origins[group[0]].routine}: stack use at {noun} {numbers.join(", ")} never ran\n"
-    )
+    "{name} skipped {program.origins[group[0]].routine}, {noun} {line_ranges(program, group)}\n"
+  })
+}
+
+// Instructions in a row make a range, whatever is between their lines in the file.
+fn line_ranges(program: Firmware, instructions: [Pc]) -> Text {
+  var ranges = List<Text>(), start = 0
+  for at, pc in instructions {
+    if instructions.get(at + 1) is some(next) and next == pc + 1 { continue }
+    (first, last) = (program.origins[instructions[start]].line, program.origins[pc].line)
+    ranges.push(if start == at { "{first}" } else { "{first}-{last}" })
+    start = at + 1
   }
 
-  entries
+  ranges.join(", ")
 }
 
 fn verdict(found: Survey) -> Text {

@@ -10,6 +10,9 @@ pub type Fit = overflowed | can_overflow | short_of_margin | fits
 
 pub data StackSurvey { name: Text, declared: Size, estimate: Estimate, paint: Reading }
 
+// The instructions that one task or handler skipped, in the file's order.
+pub data Skipped { context: Context, instructions: List<Pc> }
+
 pub data Survey {
   cycles: Int,
   stacks: List<StackSurvey>,
@@ -17,8 +20,8 @@ pub data Survey {
   never_ran: List<Context>,
   // The handlers that ran, but never came to the end of a turn.
   never_finished: List<Context>,
-  // The instructions that would have grown a stack, if they had run.
-  skipped: List<Pc>,
+  // This has an item for each task and handler that ran.
+  skipped: List<Skipped>,
 }
 
 // Whether each of the firmware's stacks has its declared size, its worst nest and its margin.
@@ -57,30 +60,22 @@ pub fn of(program: Firmware, settings: Settings, margin: Percent) -> Survey {
     })
   }
 
-  idle = run.threads.filter(thread => thread.instructions == 0)
-  unfinished = run.threads.filter(thread => {
-    thread.trail.context is :handler(_) and thread.instructions > 0 and not thread.has_finished
-  })
-
+  idle = run.threads.filter(thread => not thread.coverage.has_run())
+  active = run.threads.filter(thread => thread.coverage.has_run())
+  unfinished = active.filter(
+    thread => thread.trail.context is :handler(_) and not thread.coverage.has_finished
+  )
   Survey {
     cycles: run.cycles,
     stacks,
     never_ran: idle.map(thread => thread.trail.context),
     never_finished: unfinished.map(thread => thread.trail.context),
-    skipped: skipped_growth(program, run.board.gauge),
+    skipped: active.map(thread => Skipped {
+      context: thread.trail.context,
+      instructions: thread.coverage.skipped(program, thread.trail.context),
+    }),
     measured: take run.board.gauge,
   }
-}
-
-fn skipped_growth(program: Firmware, measured: Gauge) -> List<Pc> {
-  stacks = List.filled_by(program.stacks.size, stack => stack)
-  var skipped = List<Pc>()
-  for pc, instruction in program.code {
-    grows = instruction.op is :push | :reserve | :call
-    if grows and stacks.all(stack => measured.deepest_at(stack, pc) is none) { skipped.push(pc) }
-  }
-
-  skipped
 }
 
 pub fn StackSurvey.fit(self) -> Fit {

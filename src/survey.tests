@@ -29,11 +29,11 @@ test "a task or handler that never ran fails the survey" {
   expect found.never_ran == [:task(1), :handler(0)] and not found.passes()
 }
 
-test "stack use that never ran is listed" {
+test "skipped code is listed, and doesn't fail the survey" {
   found = surveyed(
     "task a priority 1 stack 99 | reserve 0 | halt | call f | ret | func f | push 1 | pop r0 | ret"
   )
-  expect found.skipped == [2, 4] and found.passes()
+  expect found.skipped == [Skipped { context: :task(0), instructions: [2, 3] }] and found.passes()
 }
 
 // Returns a survey of firmware whose handler needs 420 bytes, from cycle 50 on.
@@ -68,8 +68,14 @@ test "whenever a run ends, what never ran is what had nothing measured" (seed: u
   program = assembler.assemble(text)
   for cycles in 1..=20 {
     found = of(program, Settings { cycles }, 0)
-    unmeasured: List<Text> = found.skipped.map(pc => program.origins[pc].routine)
-    expect found.never_ran.map(context => "{program.name(context)}") == unmeasured
+    unmeasured = program.contexts().filter(context => {
+      reserve = program.entry(context) + if context is :handler(_) { 1 } else { 0 }
+      depths =
+        List.filled_by(program.stacks.size, stack => found.measured.deepest_at(stack, reserve))
+      depths.all(depth => depth is none)
+    })
+
+    expect found.never_ran == unmeasured
     finished = plain.run(text, cycles, 1, 0xa5).finished_handlers
     expect found.passes() == (unmeasured.is_empty() and finished.size == program.handlers.size)
   }
