@@ -27,8 +27,9 @@
   itself or in a function. A `halt` doesn't finish the handlers beneath it. Tasks needn't finish.
 - A function is called once a `call` of it has run, at any depth or through a register, even if none
   of its own instructions has. An `interrupt` line is never listed as skipped.
-- NOT MEASURED lists what never ran or never finished, and then what was skipped. In both, tasks come
-  before handlers, each in the order declared. One that never ran gets no other line.
+- NOT MEASURED lists what never ran or never finished, then what was skipped, and then the functions
+  that nothing called, in the file's order. In the first two groups, tasks come before handlers, each
+  in the order declared. One that never ran gets no other line.
 - Skipped code has a line for each routine, in the file's order. Skipped instructions in a row make a
   range, which blank lines, comments and labels don't break.
 - A function's frame includes its return address.

@@ -26,8 +26,14 @@ went, and `worst` is the deepest possible nest. `suggested` adds the margin, in 
 
 **It measures only the paths that ran.** A deeper recursion or a branch that wasn't taken can need
 more. Under NOT MEASURED, the report lists every instruction that each task and handler skipped, in
-its own code and in the functions that it called. That doesn't fail the run, so read it before you
-shrink a stack. **Even lines that all ran may need more stack in another order or with other values.**
+its own code and in the functions that it called, and each function that nothing called. Those don't
+fail the run, so read them before you shrink a stack.
+
+    NOT MEASURED
+    task control skipped regulate, line 39
+    func shut_down was never called
+
+**Lines that all ran may still need more stack in another order or with other values.**
 
 [CONTROLLER.md](CONTROLLER.md) says how to write firmware.
 

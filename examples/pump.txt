@@ -46,5 +46,6 @@ logger: paint shows 56 bytes
 
 NOT MEASURED
 task control skipped regulate, line 39
+func shut_down was never called
 
 FAIL: too little stack for control.

@@ -1,6 +1,7 @@
 // Writes the report that the plain controller's run calls for. Its lines have single spaces between
 // words, since the examples test the layout.
 import ./firmware { Context }
+import ./listing
 import ./plain { Plain, PlainFrame, total }
 
 // A peak's task or handler, and the lines that it had masked.
@@ -56,7 +57,7 @@ pub fn of(model: Plain, seed: u64, margin: Int, nests: [List<PeakKey>]) -> Expec
   lines += sizes + [""]
   lines += section("WORST CASES", worst_cases) + section("PEAKS", peaks(model, nests))
   lines += section("WHERE PAINT FALLS SHORT", paint)
-  lines += section("NOT MEASURED", incomplete(model) + skipped(model))
+  lines += section("NOT MEASURED", incomplete(model) + skipped(model) + uncalled(model))
   Expected { lines: lines + [verdict], passes: reasons.is_empty() }
 }
 
@@ -197,4 +198,14 @@ fn ranges(model: Plain, pcs: [Int]) -> Text {
   }
 
   text.trim_prefix(", ")
+}
+
+fn uncalled(model: Plain) -> List<Text> {
+  var lines = List<Text>()
+  for address in model.program.functions {
+    name = model.program.code[address - listing.code_start].routine
+    if not model.called.any(call => call.1 == name) { lines.push("func {name} was never called") }
+  }
+
+  lines
 }

@@ -149,7 +149,12 @@ fn unmeasured(program: Firmware, found: Survey) -> List<Text> {
     if found.never_finished.has(context) { entries.push("{name} never finished\n") }
   }
 
-  entries + found.skipped.flat_map(skipped => skipped_routines(program, skipped))
+  for skipped in found.skipped { entries.append(skipped_routines(program, skipped)) }
+  for start in found.never_called {
+    entries.push("func {program.origins[start].routine} was never called\n")
+  }
+
+  entries
 }
 
 fn skipped_routines(program: Firmware, skipped: Skipped) -> List<Text> {

@@ -4,6 +4,7 @@ import ./gauge { Gauge }
 import ./machine { Settings }
 import ./paint { Reading }
 import ./pileup
+import ./processor { Thread }
 import ./sizing { Estimate, Percent }
 
 pub type Fit = overflowed | can_overflow | short_of_margin | fits
@@ -22,6 +23,8 @@ pub data Survey {
   never_finished: List<Context>,
   // This has an item for each task and handler that ran.
   skipped: List<Skipped>,
+  // The start of each function that nothing called.
+  never_called: List<Pc>,
 }
 
 // Whether each of the firmware's stacks has its declared size, its worst nest and its margin.
@@ -74,8 +77,20 @@ pub fn of(program: Firmware, settings: Settings, margin: Percent) -> Survey {
       context: thread.trail.context,
       instructions: thread.coverage.skipped(program, thread.trail.context),
     }),
+    never_called: never_called(program, run.threads),
     measured: take run.board.gauge,
   }
+}
+
+fn never_called(program: Firmware, threads: [Thread]) -> List<Pc> {
+  var starts = List<Pc>()
+  for pc, instruction in program.code {
+    if instruction.is_function_start and not threads.any(thread => thread.coverage.called[pc]) {
+      starts.push(pc)
+    }
+  }
+
+  starts
 }
 
 pub fn StackSurvey.fit(self) -> Fit {

@@ -33,7 +33,8 @@ test "skipped code is listed, and doesn't fail the survey" {
   found = surveyed(
     "task a priority 1 stack 99 | reserve 0 | halt | call f | ret | func f | push 1 | pop r0 | ret"
   )
-  expect found.skipped == [Skipped { context: :task(0), instructions: [2, 3] }] and found.passes()
+  expect found.skipped == [Skipped { context: :task(0), instructions: [2, 3] }]
+  expect found.never_called == [4] and found.passes()
 }
 
 // Returns a survey of firmware whose handler needs 420 bytes, from cycle 50 on.
