@@ -9,7 +9,7 @@ import ./plain_report { PeakKey }
 const pump: [u8] = embed "../examples/pump.fw"
 const pump_report: [u8] = embed "../examples/pump.txt"
 
-fn with_tool(scene: fn()) { scenarios.run(main, autostart: false, scene) }
+pub fn with_tool(scene: fn()) { scenarios.run(main, autostart: false, scene) }
 
 // Statements are separated by `|`.
 fn gauge(text: Str, options: Str = "") -> CommandResult {
