@@ -37,6 +37,35 @@ test "skipped code is listed, and doesn't fail the survey" {
   expect found.never_called == [4] and found.passes()
 }
 
+test "a function is called once its `call` has run, even if the run ends there" {
+  program = assembler.assemble("task a priority 1 stack 4\ncall f\nret\nfunc f\nmov r0, 1\nret")
+  found = of(program, Settings { cycles: 1 }, 0)
+  expect found.skipped == [Skipped { context: :task(0), instructions: [1, 2, 3] }]
+  expect found.never_called == []
+}
+
+test "what a handler ran doesn't count for the task whose stack it's on" {
+  found = surveyed("""
+    task a priority 1 stack 99 | call f | raise h | ret
+    interrupt h priority 1 | mov r0, 1 | call f | ret
+    func f | beq r0, 0, out | mov r0, 2 | out: ret
+    """)
+  expect found.skipped == [
+    Skipped { context: :task(0), instructions: [8] },
+    Skipped { context: :handler(0), instructions: [] },
+  ]
+}
+
+test "a `halt` only finishes the handler that ran it, and a function's `ret` finishes none" {
+  found = surveyed("""
+    task a priority 1 stack 99 | raise low | ret
+    interrupt low priority 1 | call f | raise high | ret
+    interrupt high priority 2 | halt
+    func f | ret
+    """)
+  expect found.never_finished == [:handler(0)] and not found.passes()
+}
+
 // Returns a survey of firmware whose handler needs 420 bytes, from cycle 50 on.
 fn cut_short(more: Str, cycles: Int) -> Survey {
   text = """

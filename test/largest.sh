@@ -40,3 +40,15 @@ END
 "$PROGRAM" deep.fw --cycles 1000000000 > out
 grep -q '65532  descend, line 11 (16383 frames of 4)' out
 grep -q '^task main: 65536 bytes' out
+
+# The longest list of skipped code: all 32 tasks and handlers skip a line in each of 32,725 functions.
+awk 'BEGIN {
+  for (n = 0; n < 16; n++) {
+    print "task t" n " priority 1 stack 999\ncall each\nret"
+    print "interrupt h" n " priority 1 every 9000000 first 0\ncall each\nret"
+  }
+  print "func each\nmov r0, f0\nnext: call r0\nadd r0, r0, 2\nblt r0, f32724 + 1, next\nret"
+  for (n = 0; n < 32725; n++) print "func f" n "\nret\nret"
+}' > skips.fw
+"$PROGRAM" skips.fw --cycles 5000000 > out
+[ "$(grep -c ' skipped f[0-9]*, line ' out)" = $((32 * 32725)) ]
