@@ -7,8 +7,6 @@ pub data Coverage {
   ran: List<Bool>,
   // The start of each function that it called, even if it got no further than the `call`.
   called: List<Bool>,
-  // Whether any turn of it has ended, by its own `ret` or by a `halt` that it ran.
-  has_finished: Bool = false,
 }
 
 pub fn Coverage.new(program: Firmware) -> Coverage {
@@ -17,6 +15,15 @@ pub fn Coverage.new(program: Firmware) -> Coverage {
 }
 
 pub fn Coverage.has_run(self) -> Bool { @ran.has(true) }
+
+// Whether a handler has ended a turn, by its own `ret`, or by a `halt` there or in a function.
+pub fn Coverage.has_finished(self, program: Firmware) -> Bool {
+  for pc, instruction in program.code {
+    if @ran[pc] and instruction.op is :system(:leave | :halt) { return true }
+  }
+
+  false
+}
 
 // Returns the instructions that it never ran, in its own code and in the functions that it called.
 pub fn Coverage.skipped(self, program: Firmware, context: Context) -> List<Pc> {

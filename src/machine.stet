@@ -147,7 +147,6 @@ fn Machine.step(edit self, program: Firmware, last_cycle: Int) {
   instruction = program.code[thread.pc]
   if @cycle < until and instruction.op is :system(op) {
     if op is not :enter { thread.coverage.ran[thread.pc] = true }
-    if op is :leave | :finish | :halt { thread.coverage.has_finished = true }
     @cycle += 1
     @execute(program, op, instruction)
   }

@@ -66,7 +66,7 @@ pub fn of(program: Firmware, settings: Settings, margin: Percent) -> Survey {
   idle = run.threads.filter(thread => not thread.coverage.has_run())
   active = run.threads.filter(thread => thread.coverage.has_run())
   unfinished = active.filter(
-    thread => thread.trail.context is :handler(_) and not thread.coverage.has_finished
+    thread => thread.trail.context is :handler(_) and not thread.coverage.has_finished(program)
   )
   Survey {
     cycles: run.cycles,
