@@ -68,8 +68,15 @@ at the numbers that the report is written from.
   given.
 - **After a crash, nothing is written to standard output,** and the exit code is 3. Finding the
   crash and its line is only tested.
-- **Firmware passes just when every stack has its suggested size** and no task or handler is listed
-  as never having run or finished. Otherwise the exit code isn't 0. Making that list is only tested.
+- **Firmware passes just when every stack has its suggested size, every task and handler ran, and
+  every handler finished a turn.** Otherwise the exit code isn't 0.
+- **An instruction is listed as skipped by a task or handler that ran just when that one never ran
+  it,** and it's in that one's code or in a function that it called. Which routine an instruction is
+  in is only tested, as is writing the list as ranges of lines.
+
+Those last two go by each task's and handler's record of the instructions that it ran and the
+functions that it called. That the controller keeps those records correctly is only tested, and so
+are the names listed as never having run, finished or been called.
 
 The proofs say nothing about a run that panics, which a bug in the command could cause.
 
@@ -81,7 +88,8 @@ only ends once its calls have returned. If either were false, the command would 
 A plain controller in the tests reads the source for itself, steps one cycle at a time, searches for
 the deepest nest in its own way and writes its own report. The command is compared with it on
 generated firmware, which has every instruction, loops, recursion, calls through a register, and up
-to 16 tasks and 16 handlers. Those runs are short, at most 1,000 cycles. The comparison covers:
+to 16 tasks and 16 handlers. Those runs are short, at most 1,000 cycles. Smaller firmware, in which
+anything can halt or get stuck, is also stopped at each of its first 40 cycles. The comparison covers:
 - the assembler, the controller, RAM, and every peak and its frames
 - every word of the printed report, with different margins and fills, and the exit code
 - each kind of crash, with its line and its message

@@ -14,10 +14,18 @@ pub fn Coverage.new(program: Firmware) -> Coverage {
   Coverage { ran: nothing, called: nothing }
 }
 
-pub fn Coverage.has_run(self) -> Bool { @ran.has(true) }
+pub fn Coverage.has_run(self) -> Bool {
+  claim result == any has_run in @ran { has_run }
+
+  @ran.has(true)
+}
 
 // Whether a handler has ended a turn, by its own `ret`, or by a `halt` there or in a function.
 pub fn Coverage.has_finished(self, program: Firmware) -> Bool {
+  claim result == any pc, instruction in program.code {
+    @ran.get(pc) == true and instruction.op is :system(:leave | :halt)
+  }
+
   for pc, instruction in program.code {
     if @ran[pc] and instruction.op is :system(:leave | :halt) { return true }
   }
@@ -27,6 +35,8 @@ pub fn Coverage.has_finished(self, program: Firmware) -> Bool {
 
 // Returns the instructions that it never ran, in its own code and in the functions that it called.
 pub fn Coverage.skipped(self, program: Firmware, context: Context) -> List<Pc> {
+  claim every pc: Pc { result.has(pc) == @skips(program, context, pc) }
+
   own = program.entry(context)
   var skipped = List<Pc>()
   for pc, instruction in program.code {
@@ -36,4 +46,18 @@ pub fn Coverage.skipped(self, program: Firmware, context: Context) -> List<Pc> {
   }
 
   skipped
+}
+
+// Whether there's an instruction at `pc` that this task or handler skipped.
+pub spec fn Coverage.skips(self, program: Firmware, context: Context, pc: Pc) -> Bool {
+  instruction = program.code.get(pc) else return false
+  origin = program.origins.get(pc) else return false
+  own = match context {
+    :task(number) => program.tasks.get(number)?.entry
+    :handler(line) => program.handlers.get(line)?.entry
+  }
+
+  instruction.op is not :system(:enter)
+    and (own == origin.routine_start or @called.get(origin.routine_start) == true)
+    and @ran.get(pc) == false
 }

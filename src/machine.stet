@@ -44,6 +44,17 @@ pub fn run(program: Firmware, settings: Settings) -> Run {
   // No stack was ever deeper than some possible nest of the peaks that were observed.
   claim if succeeds { result.board.is_explained(program) }
 
+  // Each task and handler has its own thread.
+  claim if succeeds {
+    result.threads.size == program.tasks.size + program.handlers.size
+      and every at, thread in result.threads {
+        match thread.trail.context {
+          :task(number) => at == number and at < program.tasks.size
+          :handler(line) => at == program.tasks.size + line
+        }
+      }
+  }
+
   // No fault is passed over.
   claim if succeeds { Machine.step never failed }
 

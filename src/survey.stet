@@ -37,6 +37,14 @@ pub spec fn Survey.is_of(self, program: Firmware, margin: Percent) -> Bool {
   }
 }
 
+spec fn are_skips_of(listed: [Skipped], program: Firmware, threads: [Thread]) -> Bool {
+  listed.size == threads.size and every at, thread in threads {
+    listed[at].context == thread.trail.context and every pc: Pc {
+      listed[at].instructions.has(pc) == thread.coverage.skips(program, thread.trail.context, pc)
+    }
+  }
+}
+
 pub fn of(program: Firmware, settings: Settings, margin: Percent) -> Survey {
   claim if succeeds { result.is_of(program, margin) }
 
@@ -48,6 +56,33 @@ pub fn of(program: Firmware, settings: Settings, margin: Percent) -> Survey {
         stack.estimate.reached == run.board.memory.high_water(number)
           and stack.paint == paint.read(program, run.board, number, settings.fill)
       }
+  }
+
+  // Each task and handler that ran is listed with just what it skipped, and no other is listed.
+  claim if succeeds {
+    last machine.run returned run
+      and are_skips_of(
+        result.skipped,
+        program,
+        run.threads.filter(thread => thread.coverage.has_run()),
+      )
+  }
+
+  // Something is listed as never having run or finished just when that's so of some thread.
+  claim if succeeds {
+    last machine.run returned run
+      and (result.never_ran.is_empty() and result.never_finished.is_empty())
+        == every thread in run.threads {
+          thread.coverage.has_run()
+            and (thread.trail.context is :task(_) or thread.coverage.has_finished(program))
+        }
+  }
+
+  // Firmware never passes unless every handler has finished a turn.
+  claim if succeeds and result.passes() {
+    last machine.run returned run and every line in 0..program.handlers.size {
+      run.threads[program.tasks.size + line].coverage.has_finished(program)
+    }
   }
 
   run = machine.run(program, settings)
