@@ -10,6 +10,10 @@
 7. Firmware never passes unless every handler has finished a turn.
 8. An instruction is listed as skipped by a task or handler that ran just when it's in that one's
    code, or in a function that it called, and that one never ran it.
+9. No run, with any seed or length, has a worst case above that stack's bound.
+10. A bound is exactly the deepest nest that the paths' priorities and masks allow, and each listed
+    path's frames add up to its bytes.
+11. With `--all-paths`, firmware never passes unless every stack has a bound, and room for it.
 
 ## Other rules
 - Handlers use the interrupted task's stack, unless the firmware declares `interrupt_stack`.
@@ -40,3 +44,25 @@
 - A `mask` that covers no interrupt, such as `mask all` in firmware that has none, masks nothing. So
   it doesn't keep other tasks out.
 - The same firmware and options always give the same report.
+- A run that breaks a `depth` or a `to` crashes at that `call`, with or without `--all-paths`.
+  `depth` and `to` aren't reserved words, and a `to` may name a function twice.
+
+### With `--all-paths`
+- A path goes either way at every branch, whatever it compares, and enters each function that a `to`
+  lists, whatever the call's value is. A `setmask` that uses a register leaves nothing masked.
+- A path ends at a `halt`, at its task's or handler's `ret`, or before a call that would break a
+  `depth`. It goes on past anything else that would crash a run, such as a `sleep` in a handler.
+- Obstacles are found in all code that a task or handler can reach if every call returns, even where
+  no path goes. Code that can't be reached has none, and its calls don't make a recursion.
+- A task's obstacle leaves its own stack with no bound. A handler's does that to the interrupt stack,
+  or to every stack if there's none.
+- The suggested size is the bound plus the margin, and a bound may exceed 64 KiB. A size that covers
+  the worst case but not the bound gets `may overflow`.
+- A stack with no bound keeps the size that its worst case suggests, and fails the run. It says
+  `no bound` only in place of `N to spare`. The verdict's last reason names every such stack.
+- BOUNDS has the nest behind each bound that exceeds its worst case. DEEPEST PATHS has each of those
+  peaks once: tasks before handlers, in the order declared, and then by first mention.
+- A path's frames are those of the first point on it that has the peak's mask and bytes, as in a run.
+  Of equal nests or paths, the report may give any.
+- NO BOUND has each obstacle once, by line. `recursion` and then `unbalanced stack` take the line
+  that declares their routine.
