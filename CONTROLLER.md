@@ -18,6 +18,7 @@ decimal or begin with `0x`. [examples/pump.fw](examples/pump.fw) is a whole prog
 | `interrupt NAME priority P` | Begins a handler, which `raise` can trigger |
 | `interrupt NAME priority P every N` | The same, with a timer. `every N..M` draws each gap from the seed. The first comes at cycle N, or at C if `first C` follows |
 | `func NAME` | Begins a function |
+| `func NAME depth N` | The same, and promises that no one task or handler has more than N calls of it in progress. N is from 1 to 255 |
 | `data NAME BYTES` | Reserves zeroed, word-aligned memory. NAME is its address |
 | `const NAME N` | Names a number |
 | `interrupt_stack BYTES` | Gives all handlers one stack. Otherwise they use the interrupted task's |
@@ -70,4 +71,5 @@ The run stops with an error, and no sizes, if the firmware:
 - grows a stack past 64 KiB, or moves it by other than a multiple of 4
 - takes more off the stack than its routine put there, or returns with bytes left on it
 - returns through an overwritten address, calls something that isn't a function, or divides by zero
+- makes a call that breaks a `depth`
 - sleeps or waits in a handler, or sleeps, waits or ends a task with interrupts masked

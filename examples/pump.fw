@@ -76,7 +76,7 @@ func receive
   ret
 
 ; Recurses once for each of the r0 levels of escaping.
-func unescape
+func unescape depth 4
   beq r0, 0, done
   push r0
   sub r0, r0, 1

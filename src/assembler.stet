@@ -87,6 +87,12 @@ fn add_routine(edit code: List<Instruction>, plan: Outline, routine: Routine) {
   }
 
   code[start].is_function_start = routine.kind is :function
+  code[start].depth = routine.depth
+  for edit made in code[start..] {
+    if made.op is :ret and routine.depth > 0 {
+      (made.depth, made.target) = (routine.depth, u16(start))
+    }
+  }
 }
 
 fn instruction(plan: Outline, routine: Routine, take statement: Statement) -> Instruction {

@@ -81,7 +81,7 @@ test "`sp` can be wherever a register is read, and nowhere that one is assigned"
 }
 
 const language_words = """
-  task interrupt func data const interrupt_stack priority stack every first all upto r0 r7 sp
+  task interrupt func data const interrupt_stack priority stack every first depth all upto r0 r7 sp
   mov add sub mul div rem and or xor shl shr load loadb store storeb input jump beq bne blt bge
   push pop reserve release call ret mask unmask getmask setmask raise sleep wait wake halt
   """
@@ -95,6 +95,7 @@ test "a word of the language is as good a label as any other" {
 test "a word of the language is as good a name as any other, unless it's refused as reserved" {
   text = "{declarations}\n" + each(
     "call NAME\nret\nfunc NAME\nret",
+    "call NAME\nret\nfunc NAME depth 2\nret",
     "load r0, [NAME]\nret\ndata NAME 4",
     "push NAME\nret\nconst NAME 4",
     "wake NAME\nret\ntask NAME priority 1 stack 0\nret",

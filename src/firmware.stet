@@ -73,12 +73,16 @@ pub type SystemOp =
 
 // The last operand is register `c` plus `value`, so a register, a number and an address are all
 // read in the same way.
+//
+// A function's first instruction and each of its `ret`s have the `depth` that it promises, or 0 if
+// it promises none. The `target` of such a `ret` is the function's start.
 pub data Instruction {
   op: Op,
   a: Register = zero,
   b: Register = zero,
   c: Register = zero,
   is_function_start: Bool = false,
+  depth: u8 = 0,
   target: u16 = 0,
   value: u32 = 0,
 }

@@ -31,13 +31,13 @@ pub fn firmware_text(seed: u64, is_reckless: Bool = false) -> Text {
   for number in 0..writer.tasks { writer.task(number) }
   for line in 0..writer.handlers { writer.handler(line) }
   for number in 0..functions {
-    writer.say("func f{number}")
+    writer.say("func f{number}{writer.depth()}")
     writer.block(number + 1, 2)
     writer.say("ret")
   }
 
   // This recurses r0 times, which leaves equal frames in a row.
-  writer.say("func descend | beq r0, 0, done | push r0")
+  writer.say("func descend{writer.depth()} | beq r0, 0, done | push r0")
   writer.block(functions, 1)
   writer.say("load r0, [sp] | sub r0, r0, 1 | call descend | pop r0 | done: ret")
   writer.text
@@ -53,6 +53,12 @@ fn Writer.pick(edit self, choices: Str) -> Text {
 fn Writer.label(edit self) -> Text {
   @labels += 1
   "label{@labels}"
+}
+
+// Only reckless firmware promises a depth that it's likely to break.
+fn Writer.depth(edit self) -> Text {
+  if @rng.chance(0.6) { return "" }
+  " depth {if @is_reckless and @rng.chance(0.5) { @rng.between(1, 3) } else { 255 }}"
 }
 
 fn Writer.task(edit self, number: Int) {

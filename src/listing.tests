@@ -21,6 +21,8 @@ pub data Listing {
   // The position of each label, by its routine and its name.
   labels: Map<(Text, Text), Int> = Map(),
   functions: Set<Int> = Set(),
+  // The depth of each function that promises one.
+  depths: Map<Text, Int> = Map(),
   data_start: Int = 65536,
 }
 
@@ -49,8 +51,9 @@ pub fn read(text: Str) -> Listing {
         listing.handlers.push(Declared { name, priority: number(priority), entry: position, timer })
         listing.code.push(PlainLine { routine, number: index + 1, words })
       }
-      ["func", name] => {
+      ["func", name, ..] => {
         routine = name
+        if words is [_, _, "depth", depth] { listing.depths[name] = number(depth) }
         listing.values[name] = code_start + position
         listing.functions.add(code_start + position)
       }

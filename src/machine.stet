@@ -1,5 +1,4 @@
 // The whole controller: switches between tasks and handlers, and runs the system instructions.
-import ./coverage { Coverage }
 import ./firmware { Context, Firmware, Instruction, Pc, SystemOp }
 import ./gauge { Peak, Trail }
 import ./lines { Level, Line, Lines }
@@ -89,7 +88,7 @@ fn Machine.new(program: Firmware, settings: Settings) -> Machine {
     pc = program.entry(context)
     var trail = board.gauge.track(context, pc)
     if context is :task(number) { trail.start(number, 0) }
-    threads.push(Thread { trail, coverage: Coverage(program), pc })
+    threads.push(Thread(program, trail, pc))
     level = if context is :handler(line) {
       program.handlers[line].priority
     } else {

@@ -94,3 +94,13 @@ test "a crash says what was running, and where" {
   expect crash_of("raise h", "store r0, [sp + 16]") == (:return_address_overwritten, :handler(0), 4)
   expect crash_of("reserve 65520 | raise h", "") == (:stack_exhausted, :handler(0), 3)
 }
+
+test "each task and handler has its own count of a function's calls" {
+  expect log_of("""
+    task a priority 1 stack 0 | call f | {says(2)} | ret
+    task b priority 1 stack 0 | call f | {says(3)} | ret
+    interrupt h priority 1 | mov r1, 1 | call f | {says(1)} | ret
+    func f depth 1 | beq r1, 1, out | raise h | sleep 50 | out: ret
+    """)
+    == 1123
+}

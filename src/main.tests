@@ -197,7 +197,7 @@ test "firmware crashes just where the plain controller's does, and then gets no 
 test "reckless firmware has every kind of crash" {
   set_time_limit(120s)
   var seen = Set<Text>()
-  for seed in 0..100 {
+  for seed in 0..300 {
     model = plain.run(generated.firmware_text(u64(seed), is_reckless: true), 500, u64(seed), 0xa5)
     if model.crash is some(crash) { seen.add(crash.message) }
   }

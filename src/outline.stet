@@ -13,6 +13,7 @@ pub data Routine {
   kind: Kind,
   line: Int,
   start: Pc,
+  depth: u8 = 0,  // The most calls of a function that it promises to have in progress, or 0.
   body: List<Statement> = [],
   labels: Map<Text, Pc> = Map(),
 }
@@ -53,8 +54,7 @@ fn Outline.add(edit self, take statement: Statement) {
   } else if statement.eat("interrupt") {
     @add_handler(edit statement)
   } else if statement.eat("func") {
-    name = @new_name(edit statement)
-    @begin(statement, name, :function, :function(@next_pc()))
+    @add_function(edit statement)
   } else if statement.eat("data") {
     @add_data(edit statement)
   } else if statement.eat("const") {
@@ -114,6 +114,15 @@ fn Outline.add_handler(edit self, edit statement: Statement) {
   @begin(statement, name, :handler, :handler(line))
   @firmware.handlers.push(Handler { name, priority, entry: @next_pc(), timer })
   @place(statement)  // This is for the `enter` that the assembler adds.
+}
+
+// func NAME [depth N]
+fn Outline.add_function(edit self, edit statement: Statement) {
+  name = @new_name(edit statement)
+  @begin(statement, name, :function, :function(@next_pc()))
+  if statement.eat("depth") {
+    @routines[@routines.size - 1].depth = u8(statement.number("a depth", 1, 255))
+  }
 }
 
 fn read_priority(edit statement: Statement) -> u8 {

@@ -48,6 +48,10 @@ test problem {
   "func a b"                             => "1: expected the end of the line, but found `b`"
   "func a\ndata a 4"                     => "2: `a` is already defined"
   "func a\nx:\nx:"                       => "3: `x` is already defined"
+  "func a depth"                         => "1: expected a depth from 1 to 255, but found the end of the line"
+  "func a depth 0"                       => "1: expected a depth from 1 to 255, but found `0`"
+  "func a depth 256"                     => "1: expected a depth from 1 to 255, but found `256`"
+  "task a priority 1 stack 0 depth 1"    => "1: expected the end of the line, but found `depth`"
   "func sp"                              => "1: `sp` is a reserved word"
   "data a 65536\ndata b 1"               => "2: the controller has room for 64 KiB of data"
   "interrupt_stack 8\ninterrupt_stack 8" => "2: there's already an interrupt stack"

@@ -328,6 +328,12 @@ fn Plain.is_taken(self, words: [Text]) -> Bool {
 
 fn Plain.call(edit self, address: Int) {
   crash_if(not @program.functions.has(address), "this calls an address that isn't a function's")
+  callee = @program.code[address - code_start].routine
+  in_progress = @live().frames.count(frame => @program.code[frame.pc].routine == callee)
+  crash_if(
+    @program.depths.get(callee) == in_progress,
+    "this call goes beyond its function's `depth`",
+  )
   @push(u32(code_start + @live().pc))
   @frame().bytes -= 4  // The return address belongs to the callee.
   @live().pc = address - code_start

@@ -8,8 +8,13 @@ import ./pileup
 
 pub type Registers = [u32; 10]
 
-// A task or a handler.
-pub data Thread { trail: Trail, coverage: Coverage, pc: Pc }
+// A task or a handler. At the start of each function that promises a depth, `in_progress` counts
+// its calls that haven't returned.
+pub data Thread { trail: Trail, coverage: Coverage, in_progress: List<u8>, pc: Pc }
+
+pub fn Thread.new(program: Firmware, take trail: Trail, pc: Pc) -> Thread {
+  Thread { trail, coverage: Coverage(program), in_progress: List.filled(program.code.size, 0), pc }
+}
 
 // What all the threads share.
 pub data Board { memory: Memory, gauge: Gauge, inputs: Rng }
@@ -112,6 +117,7 @@ pub fn run(
       }
       :call => {
         pc = function_at(code, value)
+        if code[pc].depth > 0 { count_call(edit thread.in_progress[pc], code[pc].depth) }
         thread.coverage.called[pc] = true
         trail.push_call(site, ram.depth(stack))
         board.gauge.note_growth(edit trail, site, pc, ram.push(stack, address_of(site + 1)))
@@ -119,6 +125,7 @@ pub fn run(
       }
       :ret => {
         check_balanced(trail, ram)
+        if instruction.depth > 0 { thread.in_progress[instruction.target] -= 1 }
         call = trail.pop_call()
         pc = call.site + 1
         check_return_address(ram.pop(stack, call.depth_before), pc)
@@ -146,6 +153,11 @@ inline fn function_at(code: [Instruction], address: u32) -> Pc {
   pc = Int(address) - Int(code_base)
   if not (0 <= pc < code.size and code[pc].is_function_start) { fail Fault.not_a_function }
   pc
+}
+
+inline fn count_call(edit in_progress: u8, depth: u8) {
+  if in_progress >= depth { fail Fault.too_many_calls }
+  in_progress += 1
 }
 
 pub inline fn check_balanced(trail: Trail, ram: Memory) {

@@ -5,7 +5,7 @@ fn r0_after(body: Str) -> u32 {
   program =
     assembler.assemble("data cell 8\ntask main priority 1 stack 0\n{body.replace("|", "\n")}")
   var board = Board(program, 0xa5, 1), registers = [u32(0); 10]
-  var thread = Thread { trail: board.gauge.track(:task(0), 0), coverage: Coverage(program), pc: 0 }
+  var thread = Thread(program, board.gauge.track(:task(0), 0), 0)
   _ = run(program.code, edit thread, edit registers, edit board, 100_000)
   expect program.code[thread.pc].op is :system(:halt)
   registers[0]
@@ -49,6 +49,21 @@ test "a function can recurse, and be called through a pointer" {
     done: ret
     """)
     == 120
+}
+
+// Twice has this many calls of `f` in progress, which may recurse through `g`.
+fn recursion(calls: Int, depth: Int, callee: Str) -> Text {
+  """
+    mov r0, {calls} | call f | mov r0, {calls} | call f | halt
+    func f depth {depth} | sub r0, r0, 1 | bne r0, 0, more | ret | more: call {callee} | ret
+    func g | call f | ret
+    """
+}
+
+test "a function can have as many calls in progress as its depth, and no more" {
+  (depth, callee) = (each(1, 2, 255), each("f", "g"))
+  expect r0_after(recursion(depth, depth, callee)) == 0
+  expect r0_after(recursion(depth + 1, depth, callee)) fails Fault.too_many_calls
 }
 
 test "each mistake is a fault" {
