@@ -41,6 +41,7 @@ also add one register, as in `buffer + r1 - 4`. Arithmetic and comparisons are u
 | `push VALUE`, `pop r` | Moves a word on or off the stack |
 | `reserve VALUE`, `release VALUE` | Grows or shrinks the stack by a multiple of 4, and writes nothing |
 | `call VALUE`, `ret` | `call` pushes a 4-byte return address. `ret` also ends a handler or a task |
+| `call VALUE to NAME NAME…` | The same, and promises that it calls one of these functions |
 | `mask LINES`, `unmask LINES` | LINES is `all`, `upto P` for priorities up to P, or some interrupts' names |
 | `getmask r`, `setmask VALUE` | Saves or restores the mask. Bit n is the nth interrupt, from 0 |
 | `raise INTERRUPT` | Makes an interrupt pending |
@@ -71,5 +72,5 @@ The run stops with an error, and no sizes, if the firmware:
 - grows a stack past 64 KiB, or moves it by other than a multiple of 4
 - takes more off the stack than its routine put there, or returns with bytes left on it
 - returns through an overwritten address, calls something that isn't a function, or divides by zero
-- makes a call that breaks a `depth`
+- makes a call that breaks a `depth` or a `to`
 - sleeps or waits in a handler, or sleeps, waits or ends a task with interrupts masked

@@ -1,5 +1,5 @@
 // The assembler's second pass, which turns each statement into an instruction.
-import ./firmware { Firmware, Instruction, Op, Register }
+import ./firmware { Firmware, Instruction, Op, Pc, Register }
 import ./lines { Lines }
 import ./outline { Kind, Outline, Routine }
 import ./source { SourceError, Statement }
@@ -66,18 +66,28 @@ table return_op(kind: Kind) -> Op {
 
 pub fn assemble(text: Str) -> Firmware {
   plan = outline.of(text)
-  var code = List<Instruction>()
-  for routine in plan.routines { add_routine(edit code, plan, routine) }
+  var program = copy plan.firmware
+  for routine in plan.routines { add_routine(edit program, plan, routine) }
 
-  Firmware { ..plan.firmware, code }
+  program
 }
 
 // Control can't leave a routine except by a call or a return, so every byte on a stack belongs to
 // one routine's frame.
-fn add_routine(edit code: List<Instruction>, plan: Outline, routine: Routine) {
+fn add_routine(edit program: Firmware, plan: Outline, routine: Routine) {
+  edit code = program.code
   start = code.size
   if routine.kind is :handler { code.push(Instruction { op: :system(:enter) }) }
-  for statement in routine.body { code.push(instruction(plan, routine, statement)) }
+  for line in routine.body {
+    var statement = copy line, made = instruction(plan, routine, edit statement)
+    made.has_callees = made.op is :call and statement.eat("to")
+    if made.has_callees {
+      program.callees[code.size] = function_set(plan, edit statement)
+    }
+
+    statement.end()
+    code.push(made)
+  }
 
   has_ending = code[start..].last() is some(last)
     and last.op is :jump | :ret | :system(:leave | :finish | :halt)
@@ -95,7 +105,7 @@ fn add_routine(edit code: List<Instruction>, plan: Outline, routine: Routine) {
   }
 }
 
-fn instruction(plan: Outline, routine: Routine, take statement: Statement) -> Instruction {
+fn instruction(plan: Outline, routine: Routine, edit statement: Statement) -> Instruction {
   word = statement.name("an instruction")
   (op, form) = mnemonic(word) else fail statement.error("there's no instruction `{word}`")
   var made = Instruction { op: if op is :ret { return_op(routine.kind) } else { op } }
@@ -130,7 +140,6 @@ fn instruction(plan: Outline, routine: Routine, take statement: Statement) -> In
     :task => made.value = task_number(plan, edit statement)
   }
 
-  statement.end()
   made
 }
 
@@ -200,6 +209,18 @@ fn line_set(plan: Outline, edit statement: Statement) -> Lines {
   loop {
     set |= lines.only(handler_line(plan, edit statement))
     if statement.peek() is none { return set }
+  }
+}
+
+// FUNCTION...
+fn function_set(plan: Outline, edit statement: Statement) -> Set<Pc> {
+  var starts = Set<Pc>()
+  loop {
+    name = statement.name("a function's name")
+    some(:function(start)) =
+      plan.symbols.get(name) else fail statement.error("`{name}` isn't a function")
+    starts.add(start)
+    if statement.peek() is none { return starts }
   }
 }
 

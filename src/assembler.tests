@@ -53,6 +53,12 @@ test problem {
   "call low"                   => "10: `low` can only be started by the controller"
   "top: ret\nfunc f\njump top" => "12: `f` has no label `top`"
   "mask main"                  => "10: `main` isn't an interrupt"
+  "call r0 to"                 => "10: expected a function's name, but found the end of the line"
+  "call r0 to helper 4"        => "10: expected a function's name, but found `4`"
+  "call r0 to helper low"      => "10: `low` isn't a function"
+  "call r0 to buffer"          => "10: `buffer` isn't a function"
+  "call r0 to missing"         => "10: `missing` isn't a function"
+  "push r0 to helper"          => "10: expected the end of the line, but found `to`"
   "wake low"                   => "10: `low` isn't a task"
   "ret r0"                     => "10: expected the end of the line, but found `r0`"
 }
@@ -81,7 +87,7 @@ test "`sp` can be wherever a register is read, and nowhere that one is assigned"
 }
 
 const language_words = """
-  task interrupt func data const interrupt_stack priority stack every first depth all upto r0 r7 sp
+  task interrupt func data const interrupt_stack priority stack every first depth to all upto r0 r7 sp
   mov add sub mul div rem and or xor shl shr load loadb store storeb input jump beq bne blt bge
   push pop reserve release call ret mask unmask getmask setmask raise sleep wait wake halt
   """
@@ -95,7 +101,7 @@ test "a word of the language is as good a label as any other" {
 test "a word of the language is as good a name as any other, unless it's refused as reserved" {
   text = "{declarations}\n" + each(
     "call NAME\nret\nfunc NAME\nret",
-    "call NAME\nret\nfunc NAME depth 2\nret",
+    "call NAME to NAME NAME\nret\nfunc NAME depth 2\nret",
     "load r0, [NAME]\nret\ndata NAME 4",
     "push NAME\nret\nconst NAME 4",
     "wake NAME\nret\ntask NAME priority 1 stack 0\nret",

@@ -82,6 +82,7 @@ pub data Instruction {
   b: Register = zero,
   c: Register = zero,
   is_function_start: Bool = false,
+  has_callees: Bool = false,
   depth: u8 = 0,
   target: u16 = 0,
   value: u32 = 0,
@@ -106,6 +107,8 @@ pub type Context = task(Size) | handler(Line)
 pub data Firmware {
   code: List<Instruction> = [],
   origins: List<Origin> = [],
+  // For each `call` that `has_callees`, the start of each function that its `to` lists.
+  callees: Map<Pc, Set<Pc>> = Map(),
   tasks: List<Task> = [],
   handlers: List<Handler> = [],
   stacks: List<Stack> = [],

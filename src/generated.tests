@@ -171,7 +171,12 @@ fn Writer.call(edit self, first_callee: Int) -> Text {
   }
 
   callee = "f{@rng.between(first_callee, functions - 1)}"
-  if @rng.chance(0.3) { "mov r3, {callee} + 1 | call r3 - 1" } else { "call {callee}" }
+  listed: Text = if @rng.chance(0.3) { " to descend {callee}" } else { "" }
+  if @rng.chance(0.3) {
+    "mov r3, {callee} + 1 | call r3 - 1{listed}"
+  } else {
+    "call {callee}{listed}"
+  }
 }
 
 fn Writer.signal(edit self) -> Text {
@@ -208,7 +213,7 @@ fn Writer.risk(edit self) -> Text {
       bytes = 65536 - 4 * @rng.below(30)
       "reserve {bytes} | {@call(0)} | release {bytes}"
     }
-    5 => "call {@pick("r1 f0+1 f1-1 descend+0x10000")}"
+    5 => "call {@pick("r1 f0+1 f1-1 descend+0x10000 f1,to,f0,f2 f2,to,f0,f2")}"
     6 => "input r2 | and r2, r2, 1 | {@pick("div rem")} r0, r0, r2"
     7 => "{@pick("mask unmask")} {@some_lines()} | {@pick("wait sleep,3")}"
     else => "ret"

@@ -1,7 +1,8 @@
 // Reads valid firmware for the plain controller, with no help from the assembler. Instructions stay
 // as words, and the plain controller works out what they mean each time that it runs one.
 
-pub data PlainLine { routine: Text, number: Int, words: List<Text> }
+// `callees` has the names after a call's `to`, which `words` stops short of.
+pub data PlainLine { routine: Text, number: Int, words: List<Text>, callees: List<Text> = [] }
 
 pub data PlainTimer { first: Int, shortest: Int, longest: Int }
 
@@ -64,6 +65,12 @@ pub fn read(text: Str) -> Listing {
       ["const", name, value] => listing.values[name] = number(value)
       ["interrupt_stack", bytes] =>
         shared_stacks.push(PlainStack { name: "interrupt_stack", declared: number(bytes) })
+      ["call", ..] if words.find("to") is some(at) => listing.code.push(PlainLine {
+        routine,
+        number: index + 1,
+        words: words[..at],
+        callees: words[at + 1..],
+      })
       else => listing.code.push(PlainLine { routine, number: index + 1, words })
     }
   }

@@ -151,7 +151,7 @@ fn Machine.step(edit self, program: Firmware, last_cycle: Int) {
   spec before = self
   prove before.is_accounted_for(program)
   edit thread = @threads[@running()]
-  spent = processor.run(program.code, edit thread, edit @banks[@task], edit @board, until - @cycle)
+  spent = processor.run(program, edit thread, edit @banks[@task], edit @board, until - @cycle)
   @cycle += spent
   proof stays_accounted_for(before, self, program)
   instruction = program.code[thread.pc]

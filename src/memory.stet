@@ -11,6 +11,7 @@ pub table Fault              | message: Str {
   unbalanced_return          | "this returns with bytes still on the stack"
   return_address_overwritten | "the return address was overwritten"
   not_a_function             | "this calls an address that isn't a function's"
+  unlisted_callee            | "this calls a function that its `to` doesn't list"
   too_many_calls             | "this call goes beyond its function's `depth`"
   division_by_zero           | "this divides by zero"
   stopped_while_masked       | "a task can't sleep, wait or end with interrupts masked"

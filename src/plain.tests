@@ -276,7 +276,7 @@ fn Plain.execute(edit self) {
     }
     "reserve" => @grow(@value(words[1..]))
     "release" => @shrink(@value(words[1..]))
-    "call" => @call(@value(words[1..]))
+    "call" => @call(@value(words[1..]), line.callees)
     "ret" => @leave_routine()
     "mask" => @set_masked(@live().masked.keys() + @named_lines(words[1..]))
     "unmask" =>
@@ -326,9 +326,13 @@ fn Plain.is_taken(self, words: [Text]) -> Bool {
   }
 }
 
-fn Plain.call(edit self, address: Int) {
+fn Plain.call(edit self, address: Int, listed: [Text]) {
   crash_if(not @program.functions.has(address), "this calls an address that isn't a function's")
   callee = @program.code[address - code_start].routine
+  crash_if(
+    not listed.is_empty() and not listed.has(callee),
+    "this calls a function that its `to` doesn't list",
+  )
   in_progress = @live().frames.count(frame => @program.code[frame.pc].routine == callee)
   crash_if(
     @program.depths.get(callee) == in_progress,

@@ -50,7 +50,7 @@ pub spec fn Board.has_noted(self, trail: Trail, before: Board, trail_before: Tra
 // Runs until the budget of cycles is spent or a system instruction is next, and returns the cycles
 // that it took. After a fault, the thread is at the instruction that caused it.
 pub fn run(
-  code: [Instruction],
+  program: Firmware,
   edit thread: Thread,
   edit registers: Registers,
   edit board: Board,
@@ -62,6 +62,7 @@ pub fn run(
   claim board.gauge.tracks(thread.trail) and board.gauge.follows(old board.gauge)
   claim if succeeds { board.has_noted(thread.trail, old board, old thread.trail) }
 
+  code = program.code[..]
   edit trail = thread.trail
   edit ram = board.memory
   edit ran = thread.coverage.ran[..code.size]
@@ -117,6 +118,10 @@ pub fn run(
       }
       :call => {
         pc = function_at(code, value)
+        if instruction.has_callees and not program.callees[site].has(pc) {
+          fail Fault.unlisted_callee
+        }
+
         if code[pc].depth > 0 { count_call(edit thread.in_progress[pc], code[pc].depth) }
         thread.coverage.called[pc] = true
         trail.push_call(site, ram.depth(stack))

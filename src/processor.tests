@@ -6,7 +6,7 @@ fn r0_after(body: Str) -> u32 {
     assembler.assemble("data cell 8\ntask main priority 1 stack 0\n{body.replace("|", "\n")}")
   var board = Board(program, 0xa5, 1), registers = [u32(0); 10]
   var thread = Thread(program, board.gauge.track(:task(0), 0), 0)
-  _ = run(program.code, edit thread, edit registers, edit board, 100_000)
+  _ = run(program, edit thread, edit registers, edit board, 100_000)
   expect program.code[thread.pc].op is :system(:halt)
   registers[0]
 }
@@ -64,6 +64,16 @@ test "a function can have as many calls in progress as its depth, and no more" {
   (depth, callee) = (each(1, 2, 255), each("f", "g"))
   expect r0_after(recursion(depth, depth, callee)) == 0
   expect r0_after(recursion(depth + 1, depth, callee)) fails Fault.too_many_calls
+}
+
+test "a call can go to any function that it lists, and to no other" {
+  functions = "func f | mov r0, 1 | ret | func g | mov r0, 2 | ret | func h | ret"
+  expect r0_after("mov r1, f | call r1 to f g | halt | {functions}") == 1
+  expect r0_after("mov r1, g | call r1 to f, g, f | halt | {functions}") == 2
+  expect r0_after(
+    "mov r1, h | call {each("r1", "h")} to f g | halt | {functions}"
+  ) fails Fault.unlisted_callee
+  expect r0_after("call r1 to f g | halt | {functions}") fails Fault.not_a_function
 }
 
 test "each mistake is a fault" {
