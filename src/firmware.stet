@@ -88,8 +88,14 @@ pub data Instruction {
   value: u32 = 0,
 }
 
-// Where an instruction came from.
-pub data Origin { routine: Text, routine_start: Pc, line: Int }
+// Returns the start of the function that has this address, if one has.
+pub inline fn function_at(code: [Instruction], address: u32) -> Pc? {
+  pc = Int(address) - Int(code_base)
+  if 0 <= pc < code.size and code[pc].is_function_start { pc } else { none }
+}
+
+// Where an instruction came from. `routine_line` is where its routine is declared.
+pub data Origin { routine: Text, routine_start: Pc, routine_line: Int, line: Int }
 
 pub data Stack { name: Text, declared: Size }
 

@@ -180,6 +180,7 @@ fn Outline.place(edit self, statement: Statement) {
   @firmware.origins.push(Origin {
     routine: routine.name,
     routine_start: routine.start,
+    routine_line: routine.line,
     line: statement.line,
   })
 }

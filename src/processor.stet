@@ -117,7 +117,7 @@ pub fn run(
         registers[stack_pointer] = ram.stack_pointer(stack)
       }
       :call => {
-        pc = function_at(code, value)
+        pc = firmware.function_at(code, value) else fail Fault.not_a_function
         if instruction.has_callees and not program.callees[site].has(pc) {
           fail Fault.unlisted_callee
         }
@@ -152,12 +152,6 @@ pub fn address_of(pc: Pc) -> u32 { code_base + u32(pc) }
 inline fn divisor(value: u32) -> u32 {
   if value == 0 { fail Fault.division_by_zero }
   value
-}
-
-inline fn function_at(code: [Instruction], address: u32) -> Pc {
-  pc = Int(address) - Int(code_base)
-  if not (0 <= pc < code.size and code[pc].is_function_start) { fail Fault.not_a_function }
-  pc
 }
 
 inline fn count_call(edit in_progress: u8, depth: u8) {
