@@ -8,11 +8,11 @@ import ./lines { Lines }
 part proofs/gauge
 
 // The most that a task or handler used while it had this mask, and where that first happened.
-pub data Peak { context: Context, mask: Lines, bytes: u32, pc: Pc, call: LinkId? = none }
+pub data Peak { context: Context, mask: Lines, bytes: Size, pc: Pc, call: LinkId? = none }
 
 // `pc` is the frame's call of the next one, or for the last frame, where the peak was reached.
 // It's none for the registers that the controller saves as it enters a handler.
-pub data Frame { pc: Pc?, bytes: u32 }
+pub data Frame { pc: Pc?, bytes: Size }
 
 // A call that was in progress at some peak. Each chain of calls is stored once, so recording a peak
 // costs no more than the calls that were made since the last.

@@ -10,7 +10,7 @@ fn Gauge.call(edit self, edit trail: Trail, site: Pc, callee: Pc, depth_before: 
   @note_growth(edit trail, site, callee, depth_before + 4)
 }
 
-fn Gauge.listing(self, peak: Size) -> List<(Pc?, u32)> {
+fn Gauge.listing(self, peak: Size) -> List<(Pc?, Size)> {
   @frames(@peaks[peak]).map(frame => (frame.pc, frame.bytes))
 }
 

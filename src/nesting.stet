@@ -2,7 +2,7 @@
 import ./lines { Line, Lines, Priorities }
 
 // A handler's deepest use of the stack while it had one set of lines masked.
-pub data Layer { line: Line, mask: Lines, bytes: u32 }
+pub data Layer { line: Line, mask: Lines, bytes: Size }
 
 // Whether these layers, lowest first, can all be on the stack above a task with this mask. Each has
 // to outrank all that are below it, and none of those may have masked it.
@@ -19,7 +19,7 @@ pub spec fn is_possible(priorities: [u8], mask: Lines, pile: [Layer]) -> Bool {
 }
 
 // A layer, with every line that can't interrupt it, whether by mask or by priority.
-data Step { line: Line, blocks: Lines, bytes: u32 }
+data Step { line: Line, blocks: Lines, bytes: Size }
 
 // The deepest pile under one set of blocked lines. `step` is the position of its lowest layer.
 data Best { bytes: Int, step: Size? }

@@ -30,3 +30,8 @@ test "all sixteen lines can pile up" {
   rows: List<(Line, Lines, u32)> = List.filled_by(16, line => (line, 0, 20))
   expect pile(List.filled_by(16, line => u8(line + 1)), 0, rows) == List.filled_by(16, at => at)
 }
+
+test "a layer can be far larger than a stack can grow" {
+  layers = [Layer { line: 0, mask: 0, bytes: 1 << 40 }, Layer { line: 1, mask: 0, bytes: 1 << 32 }]
+  expect Nesting([1, 2], layers).deepest_pile(0) == layers
+}
