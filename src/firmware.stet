@@ -1,5 +1,5 @@
 // Assembled firmware, and the controller's fixed dimensions.
-import ./lines { Level, Line, Priorities }
+import ./lines { Level, Line, Lines, Priorities }
 
 pub const word_bytes = 4
 
@@ -128,6 +128,12 @@ pub fn Firmware.interrupt_stack(self) -> Size? {
 }
 
 pub fn Firmware.priorities(self) -> Priorities { @handlers.map(handler => handler.priority) }
+
+// Returns the lines that outrank a task or handler. Only those have a bit in its mask.
+pub fn Firmware.maskable(self, context: Context) -> Lines {
+  level = if context is :handler(line) { @handlers[line].priority } else { lines.task_level }
+  lines.first(@handlers.size) & ~lines.up_to(@priorities(), level)
+}
 
 pub fn Firmware.name(self, context: Context) -> Str {
   match context {

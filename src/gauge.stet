@@ -54,7 +54,7 @@ pub fn Gauge.new(program: Firmware) -> Gauge {
   Gauge { code_size, deepest: List.filled(program.stacks.size * code_size, not_run) }
 }
 
-fn bytes_on_entry(context: Context) -> u32 {
+pub fn bytes_on_entry(context: Context) -> u32 {
   if context is :handler(_) { firmware.entry_bytes } else { 0 }
 }
 

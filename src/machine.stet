@@ -89,13 +89,7 @@ fn Machine.new(program: Firmware, settings: Settings) -> Machine {
     var trail = board.gauge.track(context, pc)
     if context is :task(number) { trail.start(number, 0) }
     threads.push(Thread(program, trail, pc))
-    level = if context is :handler(line) {
-      program.handlers[line].priority
-    } else {
-      lines.task_level
-    }
-
-    maskable.push(lines.first(program.handlers.size) & ~lines.up_to(program.priorities(), level))
+    maskable.push(program.maskable(context))
   }
 
   prove every stack: Size { pileup.can_reach(program, board.gauge.peaks, stack, 0) } by {

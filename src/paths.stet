@@ -1,0 +1,205 @@
+// Finds the peaks of each task and handler on all paths through its code.
+//
+// There can be far too many paths to follow one at a time. But with no obstacles, what a routine
+// can do depends only on how it's entered. So each way to enter it is walked once, and its callers
+// use the summary. Tasks and handlers share the summaries, so a mask has a bit for every line until
+// it's made into a peak.
+import ./firmware { Context, Firmware, Instruction, Pc, word_bytes }
+import ./flow
+import ./gauge { Frame, Peak }
+import ./lines { Lines }
+import ./obstacles { Obstacles }
+
+// A way to enter a routine. `calls` is how many calls of it are then in progress. Only direct
+// recursion adds to that, since any other is an obstacle.
+data Entry { start: Pc, mask: Lines, calls: u8 = 1 }
+
+// A point on a path through one routine. `bytes` counts from just before that was entered. `pc` may
+// be in a function that it calls, and then `call` leads there.
+data Point { mask: Lines, bytes: Size, pc: Pc, call: Call? = none }
+
+// `inner` is the position in `Paths.points` of the same point, as the callee has it.
+data Call { site: Pc, inner: Size }
+
+// The points from `first` up to `end` are the deepest for each mask, in the order that they were
+// reached. `exits` has the masks that the routine can return with.
+data Summary { first: Size, end: Size, exits: List<Lines> }
+
+pub type Paths {
+  pub readonly obstacles: Obstacles,
+  // Those of the tasks and handlers that aren't obstructed. `frames` gives their calls.
+  pub readonly peaks: List<Peak> = [],
+  peak_points: Map<(Context, Lines), Size> = Map(),
+  points: List<Point> = [],
+}
+
+pub fn of(program: Firmware) -> Paths {
+  var paths = Paths { obstacles: obstacles.of(program) }, summaries = Map<Entry, Summary>()
+  for context in program.contexts() {
+    if paths.obstacles.obstructed.has(context) { continue }
+    entry = Entry { start: program.entry(context), mask: 0 }
+    paths.summarize(program, Walk(entry, gauge.bytes_on_entry(context)), edit summaries)
+    paths.choose_peaks(context, program.maskable(context), summaries[entry])
+  }
+
+  paths.peaks = paths.peak_points.map(((context, mask), at) => {
+    Peak { context, mask, bytes: paths.points[at].bytes, pc: paths.points[at].pc }
+  })
+
+  paths
+}
+
+// Calls can nest deeper than this program's own stack allows, so the walks have a list instead.
+fn Paths.summarize(
+  edit self,
+  program: Firmware,
+  take outermost: Walk,
+  edit summaries: Map<Entry, Summary>,
+) {
+  var walks: List<Walk> = [outermost]
+  while edit walks.last() is some(walk) {
+    if summaries.has(walk.entry) {
+      _ = walks.pop()
+      continue
+    }
+
+    needed = walk.resume(program, summaries, @points)
+    if needed.is_empty() { summaries[walk.entry] = walk.summary(edit @points) }
+    for entry in needed { walks.push(Walk(entry, word_bytes)) }
+  }
+}
+
+// Several masks can be the same to a handler. Of their deepest points, a run would record the
+// first.
+fn Paths.choose_peaks(edit self, context: Context, maskable: Lines, summary: Summary) {
+  for at in summary.first..summary.end {
+    edit chosen = @peak_points.get_or_insert((context, @points[at].mask & maskable), at)
+    if @points[at].bytes > @points[chosen].bytes { chosen = at }
+  }
+}
+
+// Returns the frames behind one of the peaks, as a run of its path would give them.
+pub fn Paths.frames(self, peak: Peak) -> List<Frame> {
+  claim result.sum(frame => frame.bytes) == peak.bytes
+
+  saved = gauge.bytes_on_entry(peak.context)
+  var frames = List<Frame>(), bytes_left = peak.bytes - saved
+  if saved > 0 { frames.push(Frame { pc: none, bytes: saved }) }
+
+  var at = @peak_points[(peak.context, peak.mask)]
+  while @points[at].call is some(call) {
+    inner_bytes = @points[call.inner].bytes
+    frames.push(Frame { pc: call.site, bytes: bytes_left - inner_bytes })
+    (at, bytes_left) = (call.inner, inner_bytes)
+  }
+
+  frames.push(Frame { pc: peak.pc, bytes: bytes_left })
+  frames
+}
+
+// The work in progress on one way to enter a routine.
+type Walk {
+  entry: Entry,
+  // The routine's bytes before each instruction, for each mask that it's reached with. The first
+  // `done` have been followed.
+  reached: Map<(Pc, Lines), Size>,
+  done: Size = 0,
+  // Each point that was deeper than all before it with its mask, and the most bytes for each mask.
+  records: List<Point>,
+  deepest: Map<Lines, Size>,
+  exits: Set<Lines> = Set(),
+}
+
+fn Walk.new(entry: Entry, bytes: Size) -> Walk {
+  Walk {
+    entry,
+    reached: Map.of_pairs([((entry.start, entry.mask), bytes)]),
+    records: [Point { mask: entry.mask, bytes, pc: entry.start }],
+    deepest: Map.of_pairs([(entry.mask, bytes)]),
+  }
+}
+
+// Stops at the first call that needs more summaries, and returns their entries. The list is empty
+// once the walk is over.
+fn Walk.resume(
+  edit self,
+  program: Firmware,
+  summaries: Map<Entry, Summary>,
+  points: [Point],
+) -> List<Entry> {
+  while @done < @reached.size {
+    ((pc, mask), bytes) = (@reached.key_at(@done), @reached.value_at(@done))
+    instruction = program.code[pc]
+    if instruction.op is :call {
+      entries = @entries_from(program, pc, mask)
+      needed = entries.filter(entry => not summaries.has(entry))
+      if not needed.is_empty() { return needed }
+      for entry in entries { @follow_call(pc, bytes, summaries[entry], points) }
+    } else {
+      @follow(instruction, pc, mask, bytes)
+    }
+
+    @done += 1
+  }
+
+  []
+}
+
+// A path ends before a call that would break a function's `depth`.
+fn Walk.entries_from(self, program: Firmware, site: Pc, mask: Lines) -> List<Entry> {
+  flow.callees(program, site).filter_map(start => {
+    if start != @entry.start { return Entry { start, mask } }
+    if @entry.calls < program.code[start].depth {
+      Entry { start, mask, calls: @entry.calls + 1 }
+    } else {
+      none
+    }
+  })
+}
+
+fn Walk.follow_call(edit self, site: Pc, bytes: Size, callee: Summary, points: [Point]) {
+  for at in callee.first..callee.end {
+    call = Call { site, inner: at }
+    @note(Point { ..points[at], bytes: bytes + points[at].bytes, call })
+  }
+
+  for mask in callee.exits { @reached[(site + 1, mask)] = bytes }
+}
+
+fn Walk.follow(edit self, instruction: Instruction, pc: Pc, mask: Lines, bytes: Size) {
+  after = Point { mask: mask_after(instruction, mask), bytes: bytes + flow.growth(instruction), pc }
+  if after.mask != mask or after.bytes > bytes { @note(after) }
+  if instruction.op is :ret { @exits.add(mask) }
+  flow.for_each_next(instruction, pc, next => { @reached[(next, after.mask)] = after.bytes })
+}
+
+// A point is noted after all those on the path that led to it. So keeping the first of equals gives
+// the place that a run of that path would name.
+fn Walk.note(edit self, point: Point) {
+  if @deepest.get(point.mask) is some(bytes) and bytes >= point.bytes { return }
+  @deepest[point.mask] = point.bytes
+  @records.push(point)
+}
+
+fn Walk.summary(self, edit points: List<Point>) -> Summary {
+  first = points.size
+  for point in @records {
+    if point.bytes == @deepest[point.mask] { points.push(point) }
+  }
+
+  Summary { first, end: points.size, exits: @exits.keys() }
+}
+
+// A register could hold any mask, and the empty one lets in the most.
+fn mask_after(instruction: Instruction, mask: Lines) -> Lines {
+  match instruction.op {
+    :system(:mask) => mask | u16(instruction.value)
+    :system(:unmask) => mask & ~u16(instruction.value)
+    :system(:setmask) => if flow.uses_register(instruction) {
+      0
+    } else {
+      u16.wrap(instruction.value)
+    }
+    else => mask
+  }
+}
