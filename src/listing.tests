@@ -24,6 +24,8 @@ pub data Listing {
   functions: Set<Int> = Set(),
   // The depth of each function that promises one.
   depths: Map<Text, Int> = Map(),
+  // The line that declares each task, handler and function.
+  declared_at: Map<Text, Int> = Map(),
   data_start: Int = 65536,
 }
 
@@ -39,6 +41,7 @@ pub fn read(text: Str) -> Listing {
       words.remove_range(0, 2)
     }
 
+    if words is ["task" | "interrupt" | "func", name, ..] { listing.declared_at[name] = index + 1 }
     match words {
       [] => {}
       ["task", name, _, priority, _, bytes] => {

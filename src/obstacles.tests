@@ -1,4 +1,8 @@
 import ./assembler
+import ./generated
+import ./listing
+import ./plain_obstacles
+import ./winding
 
 // Statements are separated by `|`, and the first is on line 2.
 fn obstacles_in(body: Str) -> Text {
@@ -51,4 +55,26 @@ test "an obstacle is listed once, and obstructs just those that can reach it" {
   )
   expect found.found.map(obstacle => obstacle.line) == [16]
   expect found.obstructed == [:task(0), :handler(1)]
+}
+
+test "the obstacles are those that a plain search finds" (seed: u64) {
+  text = each(winding.firmware_text(seed), generated.firmware_text(seed, is_reckless: true))
+  (program, plain) = (assembler.assemble(text), listing.read(text))
+  found = of(program)
+  expect found.obstructed
+    == program.contexts().filter(context => not plain_obstacles.of(plain, context).is_empty())
+
+  expected = Set.of(program.contexts().flat_map(context => plain_obstacles.of(plain, context)))
+  expect found.found.map(obstacle => {
+    (obstacle.line, Int(obstacle.kind) + 1, program.origins[obstacle.routine].routine)
+  }) == expected.keys().sorted()
+}
+
+test "winding firmware has every kind of obstacle, but mostly none" {
+  found =
+    List.filled_by(200, seed => of(assembler.assemble(winding.firmware_text(u64(seed)))).found)
+  expect found.count(some_found => some_found.is_empty()) > 120
+  for kind in Kind.all {
+    expect found.any(listed => listed.any(obstacle => obstacle.kind == kind))
+  }
 }
