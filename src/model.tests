@@ -3,9 +3,13 @@ import ./assembler
 import ./gauge { Peak }
 import ./generated
 import ./machine { Settings }
+import ./listing
 import ./paint
+import ./paths
 import ./plain { PlainFrame }
+import ./plain_paths
 import ./sizing
+import ./winding
 
 const cycles = 1000
 
@@ -75,6 +79,24 @@ test "the paint reading and its blind spots match the plain controller's" (
     expect reading.blind_spots.map(spot => (Int(spot.pc), Int(spot.depth))).sorted()
       == model.beyond_paint(stack).sorted()
     expect (reading.blind_spots.first()?.depth else painted) == model.reached[stack]
+  }
+}
+
+test "the peaks on all paths and their frames are those that a plain search finds" (seed: u64) {
+  set_time_limit(120s)
+  text = winding.firmware_text(seed)
+  (program, read_plainly) = (assembler.assemble(text), listing.read(text))
+  found = paths.of(program)
+  for context in program.contexts().filter(each => not found.obstacles.obstructed.has(each)) {
+    own = found.peaks.filter(peak => peak.context == context)
+    expect Map.of(own, peak => (masked_lines(peak), Int(peak.bytes)))
+      == plain_paths.peaks(read_plainly, context)
+    for peak in own {
+      frames = found.frames(peak)
+        .map(frame => PlainFrame { pc: frame.pc else program.entry(context), bytes: frame.bytes })
+      expect plain_paths.frames_at(read_plainly, context, masked_lines(peak), peak.bytes)
+        .has(frames)
+    }
   }
 }
 
