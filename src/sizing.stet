@@ -1,62 +1,133 @@
-// Works out each stack's worst case from the observed peaks, and suggests a size for it.
-import ./firmware { Firmware, word_bytes }
+// Works out each stack's worst case from the observed peaks, and its bound from the peaks on all
+// paths, and suggests a size for it.
+import ./firmware { Context, Firmware, word_bytes }
 import ./gauge { Peak }
 import ./lines { Lines }
 import ./nesting { Layer, Nesting }
+import ./paths { Paths }
 import ./pileup
 import ./processor { Board }
 
 pub type Percent = Int where 0 <= it <= 1000
+
+// A bound is the deepest nest of the peaks on all paths, lowest first.
+pub type Bound = not_sought | obstructed | known(nest: List<Peak>, bytes: Size)
 
 // `nest` has the peaks that make up the worst case, lowest first.
 pub type Estimate {
   pub readonly nest: List<Peak>,
   pub readonly reached: u32,
   pub readonly worst: u32,
+  pub readonly bound: Bound,
   pub readonly suggested: Int,
 }
   claim @worst == @nest.sum(peak => peak.bytes)
   claim @reached <= @worst <= @suggested
+  claim if @bound is :known(_, bytes) { @worst <= bytes <= @suggested }
 
-// Returns an estimate for each stack.
-pub fn estimates(program: Firmware, board: Board, margin: Percent) -> List<Estimate> {
+// Returns an estimate for each stack. Bounds are only sought if the paths are given.
+pub fn estimates(
+  program: Firmware,
+  board: Board,
+  margin: Percent,
+  all_paths: Paths? = none,
+) -> List<Estimate> {
   proved require board.is_explained(program)
 
   claim result.size == program.stacks.size
   claim every stack, estimate in result {
     pileup.is_worst(program, board.gauge.peaks, stack, estimate.nest)
       and estimate.reached == board.memory.high_water(stack)
-      and has_margin(estimate.worst, margin, estimate.suggested)
+      and is_bound(estimate.bound, program, all_paths, stack)
+      and estimate.has_margin(margin)
   }
 
-  piles = Nesting(program.priorities(), board.gauge.peaks.filter_map(peak => layer_of(peak)))
+  piles = piles_of(program, board.gauge.peaks)
+  stack_bounds = bounds(program, all_paths)
   List.filled_by(program.stacks.size, stack => {
     nest = worst_nest(program, board.gauge.peaks, piles, stack)
     reached = board.memory.reached(stack)
     proof pileup.worst_is_enough(program, board.gauge.peaks, stack, nest, reached)
-    Estimate(nest, reached, margin)
+    Estimate(nest, reached, stack_bounds[stack], margin)
   })
 }
 
-fn Estimate.new(nest: [Peak], reached: u32, margin: Percent) -> Estimate {
+fn Estimate.new(nest: [Peak], reached: u32, bound: Bound, margin: Percent) -> Estimate {
   proved require reached <= nest.sum(peak => peak.bytes)
 
-  claim result.nest == nest and result.reached == reached
-  claim has_margin(result.worst, margin, result.suggested)
+  claim result.nest == nest and result.reached == reached and result.bound == bound
+  claim result.has_margin(margin)
 
   worst = u32(nest.sum(peak => Int(peak.bytes)))
-  Estimate { nest, reached, worst, suggested: with_margin(worst, margin) }
+  needed = if bound is :known(_, bytes) { bytes } else { worst }
+  if needed < worst {
+    panic("a run takes one of the paths, so its worst case is within the bound")
+  }
+
+  Estimate { nest, reached, worst, bound, suggested: with_margin(needed, margin) }
+}
+
+// Whether the suggested size is the bound plus the margin, or with no bound, the worst case plus
+// it.
+pub spec fn Estimate.has_margin(self, margin: Int) -> Bool {
+  has_margin(if @bound is :known(_, bytes) { bytes } else { @worst }, margin, @suggested)
 }
 
 // Whether `size` is the smallest whole number of words that has the margin.
-pub spec fn has_margin(bytes: Int, margin: Int, size: Int) -> Bool {
+spec fn has_margin(bytes: Int, margin: Int, size: Int) -> Bool {
   size % 4 == 0 and (size - 4) * 100 < bytes * (100 + margin) <= size * 100
 }
 
-fn with_margin(bytes: u32, margin: Percent) -> Int {
+fn with_margin(bytes: Size, margin: Percent) -> Int {
   claim has_margin(bytes, margin, result)
 
-  (Int(bytes) * (100 + margin)).ceil_div(100).round_up(word_bytes)
+  (bytes * (100 + margin)).ceil_div(100).round_up(word_bytes)
+}
+
+// Whether a stack has the bound that these paths give it. It has none just when something that's
+// obstructed can be on it.
+pub spec fn is_bound(bound: Bound, program: Firmware, all_paths: Paths?, stack: Int) -> Bool {
+  found = all_paths else return bound is :not_sought
+  is_obstructed = any context in found.obstacles.obstructed {
+    match context {
+      :task(number) => number == stack
+      :handler(_) => program.stacks.size <= program.tasks.size or stack == program.tasks.size
+    }
+  }
+
+  if is_obstructed { return bound is :obstructed }
+  bound is :known(nest, bytes)
+    and pileup.is_worst(program, found.peaks, stack, nest)
+    and bytes == nest.sum(peak => peak.bytes)
+}
+
+fn bounds(program: Firmware, all_paths: Paths?) -> List<Bound> {
+  claim result.size == program.stacks.size
+  claim every stack, bound in result { is_bound(bound, program, all_paths, stack) }
+
+  found = all_paths else return List.filled(program.stacks.size, Bound.not_sought)
+  piles = piles_of(program, found.peaks)
+  List.filled_by(program.stacks.size, stack => {
+    if found.obstacles.obstructed.any(context => can_use(program, context, stack)) {
+      return Bound.obstructed
+    }
+
+    nest = worst_nest(program, found.peaks, piles, stack)
+    Bound.known(nest, nest.sum(peak => Int(peak.bytes)))
+  })
+}
+
+fn can_use(program: Firmware, context: Context, stack: Size) -> Bool {
+  match context {
+    :task(number) => number == stack
+    :handler(_) => (program.interrupt_stack() else stack) == stack
+  }
+}
+
+fn piles_of(program: Firmware, peaks: [Peak]) -> Nesting {
+  claim is_built_from(result, program, peaks)
+
+  Nesting(program.priorities(), peaks.filter_map(peak => layer_of(peak)))
 }
 
 fn layer_of(peak: Peak) -> Layer? {

@@ -1,5 +1,7 @@
 import ./assembler
 import ./machine { Settings }
+import ./paths
+import ./winding
 
 // Returns (reached, worst, the names in the nest) for each stack. Statements are separated by `|`.
 fn sized(text: Str) -> List<(u32, u32, Text)> {
@@ -50,6 +52,53 @@ test "a handler can be interrupted before its first instruction masks anything" 
 test "a handler that never ran still has its registers saved" {
   expect sized("task a priority 1 stack 0 | ret | interrupt idle priority 1 | reserve 80 | halt")
     == [(0, 20, "a idle")]
+}
+
+// Returns each stack's bound and its suggested size, with a margin of 50%.
+fn bounded(text: Str) -> List<(Size?, Int)> {
+  program = assembler.assemble(text.replace("|", "\n"))
+  board = machine.run(program, Settings { cycles: 300 }).board
+  estimates(program, board, 50, paths.of(program)).map(estimate => {
+    (if estimate.bound is :known(_, bytes) { bytes } else { none }, estimate.suggested)
+  })
+}
+
+const skips_40 = "beq r0, 0, out | reserve 40 | release 40 | out: ret"
+const skips_obstacle = "beq r0, 0, out | call r0 | out: ret"
+
+test "a bound stacks the peaks of paths that didn't run, and sets the suggested size" {
+  text = "task a priority 1 stack 0 | {skips_40} | interrupt h priority 1 | {skips_40}"
+  expect bounded(text) == [(100, 152)]
+  expect bounded("interrupt_stack 0 | {text}") == [(40, 60), (60, 92)]
+  expect bounded("interrupt_stack 0 | task a priority 1 stack 0 | ret") == [(0, 0), (0, 0)]
+}
+
+test "a task's obstacle only takes away its own stack's bound" {
+  text = """
+    task a priority 1 stack 0 | {skips_obstacle} | task b priority 1 stack 0 | {skips_40}
+    interrupt h priority 1 | ret
+    """
+  expect bounded(text) == [(none, 32), (60, 92)]
+  expect bounded("interrupt_stack 0 | {text}") == [(none, 0), (40, 60), (20, 32)]
+}
+
+test "a handler's obstacle takes away the bound of every stack that handlers use" {
+  text = """
+    task a priority 1 stack 0 | ret | task b priority 1 stack 0 | {skips_40}
+    interrupt h priority 1 | {skips_obstacle}
+    """
+  expect bounded(text) == [(none, 32), (none, 32)]
+  expect bounded("interrupt_stack 0 | {text}") == [(0, 0), (40, 60), (none, 32)]
+}
+
+test "no run has a worst case above the bound" (firmware_seed: u64, seed: u64) {
+  set_time_limit(120s)
+  program = assembler.assemble(winding.firmware_text(firmware_seed))
+  board = machine.run(program, Settings { cycles: each(7, 100, 20_000), seed }).board
+  all_bounds = bounds(program, paths.of(program))
+  for stack, estimate in estimates(program, board, 0) {
+    if all_bounds[stack] is :known(_, bytes) { expect estimate.worst <= bytes }
+  }
 }
 
 test with_margin {

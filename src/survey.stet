@@ -33,7 +33,7 @@ pub spec fn Survey.is_of(self, program: Firmware, margin: Percent) -> Bool {
     stack.name == program.stacks[number].name
       and stack.declared == program.stacks[number].declared
       and pileup.is_worst(program, @measured.peaks, number, stack.estimate.nest)
-      and sizing.has_margin(stack.estimate.worst, margin, stack.estimate.suggested)
+      and stack.estimate.has_margin(margin)
   }
 }
 
