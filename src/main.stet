@@ -1,4 +1,4 @@
-// headroom FIRMWARE [--cycles N] [--seed N] [--fill BYTE] [--margin PERCENT]
+// headroom FIRMWARE [--cycles N] [--seed N] [--fill BYTE] [--margin PERCENT] [--all-paths]
 import cli
 import io
 import system
@@ -16,7 +16,8 @@ data Options {
   cycles: Cycles = 1_000_000,        // how long to run
   seed: u64 = 1,                     // chooses the inputs and the timers' jitter
   fill: Fill = Fill { byte: 0xa5 },  // the byte that the stacks are painted with
-  margin: Percent = 0,               // how much to add to each worst case
+  margin: Percent = 0,               // how much to add to each worst case or bound
+  all_paths: Bool,                   // also size the stacks for the paths that didn't run
 }
 
 Options is cli.Cli {
@@ -61,9 +62,11 @@ fn crash_message(file: Str, program: Firmware, crash: Crash) -> Text {
 }
 
 fn main() -> u8 {
-  // The report is written from the worst nests of the firmware, with the margin that was asked for.
+  // The report is written from the worst nests of the firmware, with the margin and bounds that
+  // were asked for.
   claim before report.text(program, _, found) {
-    last cli.read<Options> returned options and found.is_of(program, options.margin)
+    last cli.read<Options> returned options
+      and found.is_of(program, options.margin, options.all_paths)
   }
 
   // Nothing but that report is printed, and never after a crash.
@@ -84,7 +87,7 @@ fn main() -> u8 {
   program = assembler.assemble(text) catch e { return stop(:bad_input, source_message(file, e)) }
 
   settings = Settings { cycles: options.cycles, seed: options.seed, fill: options.fill.byte }
-  found = survey.of(program, settings, options.margin) catch crash {
+  found = survey.of(program, settings, options.margin, options.all_paths) catch crash {
     return stop(:crashed, crash_message(file, program, crash))
   }
 

@@ -65,6 +65,26 @@ test "each way to fail is explained" with scenarios {
   })
 }
 
+test "`--all-paths` adds a column of bounds, and reasons to fail" with scenarios {
+  with_tool(() => {
+    text = """
+      task a priority 1 stack 8 | beq r0, 0, out | reserve 40 | release 40 | out: ret
+      task b priority 1 stack 8 | beq r0, 0, out | call r0 | out: ret
+      task c priority 1 stack 4 | push 0 | beq r0, 0, out | call r0 | out: pop r0 | ret
+      """
+    expect gauge(text).exit_code == 0
+    result = gauge(text, "--all-paths --margin 10")
+    expect result.stdout.lines()[2..6].join("\n") == """
+      stack  declared  painted  reached  worst  bound  suggested
+      a             8        0        0      0     40         44  may overflow: add 36
+      b             8        0        0      0      -          0  no bound
+      c             4        4        4      4      -          8  short of the margin: add 4
+      """
+    expect result.stdout.ends_with("\nFAIL: too little stack for a, c; no bound for b, c.\n")
+    expect result.exit_code == 1
+  })
+}
+
 test "bad input and crashes print an error and no sizes" with scenarios {
   with_tool(() => {
     expect run_command("x")

@@ -4,6 +4,7 @@ import ./firmware { Context, Firmware, Pc }
 import ./gauge { Frame, Peak }
 import ./lines
 import ./machine { Settings }
+import ./sizing { Bound }
 import ./survey { Skipped, StackSurvey, Survey }
 
 pub fn text(program: Firmware, settings: Settings, found: Survey) -> Text {
@@ -33,21 +34,36 @@ fn byte_rows(rows: [List<Text>]) -> Text {
 }
 
 fn sizes(found: Survey) -> Text {
-  var rows: List<List<Text>> = [["stack", "declared", "painted", "reached", "worst", "suggested"]]
+  var headings: List<Text> = ["stack", "declared", "painted", "reached", "worst"]
+  if found.all_paths is not none { headings.push("bound") }
+  headings.push("suggested")
+
+  var rows: List<List<Text>> = [headings]
   for stack in found.stacks {
     estimate = stack.estimate
-    rows.push([
+    measured: List<Text> = [
       stack.name,
       "{stack.declared}",
       "{stack.paint.painted}",
       "{estimate.reached}",
       "{estimate.worst}",
-      "{estimate.suggested}",
-      advice(stack),
-    ])
+    ]
+    rows.push(measured + bound_cells(estimate.bound) + ["{estimate.suggested}", advice(stack)])
   }
 
-  unicode.format_table(rows, [:left, :right, :right, :right, :right, :right])
+  unicode.format_table(rows, List.filled_by(headings.size, at => if at == 0 {
+    Align.left
+  } else {
+    Align.right
+  }))
+}
+
+fn bound_cells(bound: Bound) -> List<Text> {
+  match bound {
+    :not_sought => []
+    :obstructed => ["-"]
+    :known(_, bytes) => ["{bytes}"]
+  }
 }
 
 fn advice(stack: StackSurvey) -> Text {
@@ -55,7 +71,9 @@ fn advice(stack: StackSurvey) -> Text {
   match stack.fit() {
     :overflowed => "overflowed: add {missing}"
     :can_overflow => "can overflow: add {missing}"
+    :may_overflow => "may overflow: add {missing}"
     :short_of_margin => "short of the margin: add {missing}"
+    :fits if stack.estimate.bound is :obstructed => "no bound"
     :fits => "{-missing} to spare"
   }
 }
@@ -187,5 +205,8 @@ fn verdict(found: Survey) -> Text {
   if not small.is_empty() { reasons.push("too little stack for {small.join(", ")}") }
   if not found.never_ran.is_empty() { reasons.push("not every task and handler ran") }
   if not found.never_finished.is_empty() { reasons.push("not every handler finished") }
+  unbounded: List<Text> =
+    found.stacks.filter(stack => stack.estimate.bound is :obstructed).map(stack => stack.name)
+  if not unbounded.is_empty() { reasons.push("no bound for {unbounded.join(", ")}") }
   "FAIL: {reasons.join("; ")}.\n"
 }

@@ -3,11 +3,12 @@ import ./firmware { Context, Firmware, Pc }
 import ./gauge { Gauge }
 import ./machine { Settings }
 import ./paint { Reading }
+import ./paths { Paths }
 import ./pileup
 import ./processor { Thread }
 import ./sizing { Estimate, Percent }
 
-pub type Fit = overflowed | can_overflow | short_of_margin | fits
+pub type Fit = overflowed | can_overflow | may_overflow | short_of_margin | fits
 
 pub data StackSurvey { name: Text, declared: Size, estimate: Estimate, paint: Reading }
 
@@ -18,6 +19,8 @@ pub data Survey {
   cycles: Int,
   stacks: List<StackSurvey>,
   measured: Gauge,
+  // This is only worked out if it was asked for.
+  all_paths: Paths?,
   never_ran: List<Context>,
   // The handlers that ran, but never came to the end of a turn.
   never_finished: List<Context>,
@@ -27,14 +30,18 @@ pub data Survey {
   never_called: List<Pc>,
 }
 
-// Whether each of the firmware's stacks has its declared size, its worst nest and its margin.
-pub spec fn Survey.is_of(self, program: Firmware, margin: Percent) -> Bool {
-  @stacks.size == program.stacks.size and every number, stack in @stacks {
-    stack.name == program.stacks[number].name
-      and stack.declared == program.stacks[number].declared
-      and pileup.is_worst(program, @measured.peaks, number, stack.estimate.nest)
-      and stack.estimate.has_margin(margin)
-  }
+// Whether each of the firmware's stacks has its declared size, its worst nest, its margin, and its
+// bound if that was asked for.
+pub spec fn Survey.is_of(self, program: Firmware, margin: Percent, seeks_bounds: Bool) -> Bool {
+  (@all_paths is not none) == seeks_bounds
+    and @stacks.size == program.stacks.size
+    and every number, stack in @stacks {
+      stack.name == program.stacks[number].name
+        and stack.declared == program.stacks[number].declared
+        and pileup.is_worst(program, @measured.peaks, number, stack.estimate.nest)
+        and sizing.is_bound(stack.estimate.bound, program, @all_paths, number)
+        and stack.estimate.has_margin(margin)
+    }
 }
 
 spec fn are_skips_of(listed: [Skipped], program: Firmware, threads: [Thread]) -> Bool {
@@ -45,8 +52,27 @@ spec fn are_skips_of(listed: [Skipped], program: Firmware, threads: [Thread]) ->
   }
 }
 
-pub fn of(program: Firmware, settings: Settings, margin: Percent) -> Survey {
-  claim if succeeds { result.is_of(program, margin) }
+pub fn of(
+  program: Firmware,
+  settings: Settings,
+  margin: Percent,
+  seeks_bounds: Bool = false,
+) -> Survey {
+  claim if succeeds { result.is_of(program, margin, seeks_bounds) }
+
+  // The bounds are those of this firmware's paths.
+  claim if succeeds and seeks_bounds {
+    last paths.of(program: searched) returned found
+      and identical(searched, program)
+      and identical(result.all_paths, some(found))
+  }
+
+  // If bounds are sought, firmware never passes unless every stack has one, and room for it.
+  claim if succeeds and seeks_bounds and result.passes() {
+    every number, stack in program.stacks {
+      result.stacks[number].estimate.bound is :known(_, bytes) and stack.declared >= bytes
+    }
+  }
 
   // The peaks, their calls, the depths and the paint are those of the run.
   claim if succeeds {
@@ -86,8 +112,9 @@ pub fn of(program: Firmware, settings: Settings, margin: Percent) -> Survey {
   }
 
   run = machine.run(program, settings)
+  all_paths: Paths? = if seeks_bounds { paths.of(program) } else { none }
   var stacks = List<StackSurvey>()
-  for number, estimate in sizing.estimates(program, run.board, margin) {
+  for number, estimate in sizing.estimates(program, run.board, margin, all_paths) {
     stack = program.stacks[number]
     reading = paint.read(program, run.board, number, settings.fill)
     stacks.push(StackSurvey {
@@ -114,6 +141,7 @@ pub fn of(program: Firmware, settings: Settings, margin: Percent) -> Survey {
     }),
     never_called: never_called(program, run.threads),
     measured: take run.board.gauge,
+    all_paths,
   }
 }
 
@@ -133,6 +161,8 @@ pub fn StackSurvey.fit(self) -> Fit {
     :overflowed
   } else if @declared < @estimate.worst {
     :can_overflow
+  } else if @estimate.bound is :known(_, bytes) and @declared < bytes {
+    :may_overflow
   } else if @declared < @estimate.suggested {
     :short_of_margin
   } else {
@@ -142,9 +172,9 @@ pub fn StackSurvey.fit(self) -> Fit {
 
 pub fn Survey.passes(self) -> Bool {
   claim result
-    == (@never_ran.is_empty()
-      and @never_finished.is_empty()
-      and every stack in @stacks { stack.declared >= stack.estimate.suggested })
+    == (@never_ran.is_empty() and @never_finished.is_empty() and every stack in @stacks {
+      stack.declared >= stack.estimate.suggested and stack.estimate.bound is not :obstructed
+    })
 
   // Firmware that overflowed a stack never passes.
   claim if result {
@@ -153,5 +183,5 @@ pub fn Survey.passes(self) -> Bool {
 
   @never_ran.is_empty()
     and @never_finished.is_empty()
-    and @stacks.all(stack => stack.fit() is :fits)
+    and @stacks.all(stack => stack.fit() is :fits and stack.estimate.bound is not :obstructed)
 }

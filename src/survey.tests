@@ -20,6 +20,34 @@ test "a stack fits once it has the suggested size" {
   expect with_stack(68).passes() and not with_stack(67).passes()
 }
 
+// This reaches 20 bytes and could reach 28, but has a path that needs 60, or 68 with its margin.
+fn with_bound(declared: Int, skipped: Str) -> Survey {
+  text = """
+    task a priority 1 stack {declared} | reserve 8 | beq r0, 0, out | {skipped} | out: release 8 | ret
+    interrupt h priority 1 every 99 | ret
+    """
+  of(assembler.assemble(text.replace("|", "\n")), Settings { cycles: 200 }, 10, seeks_bounds: true)
+}
+
+test "a stack with a bound fits once it has that and the margin" {
+  found = [19, 20, 27, 28, 59, 60, 67, 68].map(
+    declared => with_bound(declared, "reserve 32 | release 32")
+  )
+  expect found.map(survey => survey.stacks[0].fit()) == [
+    :overflowed,
+    :can_overflow,
+    :can_overflow,
+    :may_overflow,
+    :may_overflow,
+    :short_of_margin,
+    :short_of_margin,
+    :fits,
+  ]
+  expect found.find_where(survey => survey.passes()) == 7
+}
+
+test "a stack with no bound never passes" { expect not with_bound(0xffff_ffff, "call r0").passes() }
+
 test "a task or handler that never ran fails the survey" {
   found = surveyed("""
     task busy priority 2 stack 99 | spin: jump spin
