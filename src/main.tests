@@ -8,6 +8,7 @@ import ./plain_report { PeakKey }
 
 const pump: [u8] = embed "../examples/pump.fw"
 const pump_report: [u8] = embed "../examples/pump.txt"
+const pump_bounds: [u8] = embed "../examples/pump-all-paths.txt"
 
 pub fn with_tool(scene: fn()) { scenarios.run(main, autostart: false, scene) }
 
@@ -22,6 +23,16 @@ test "the example's whole report" with scenarios {
     write_file("pump.fw", pump)
     expect run_command("pump.fw")
       == CommandResult { exit_code: 1, stdout: pump_report.utf8_lossy() }
+  })
+}
+
+test "the size that the example's run suggests is too small for the paths that didn't run"
+    with scenarios {
+  with_tool(() => {
+    write_file("pump.fw", pump.utf8_lossy().replace("stack 128", "stack 156"))
+    expect run_command("pump.fw").exit_code == 0
+    expect run_command("pump.fw --all-paths")
+      == CommandResult { exit_code: 1, stdout: pump_bounds.utf8_lossy() }
   })
 }
 
@@ -80,6 +91,8 @@ test "`--all-paths` adds a column of bounds, and reasons to fail" with scenarios
       b             8        0        0      0      -          0  no bound
       c             4        4        4      4      -          8  short of the margin: add 4
       """
+    expect section_lines(result.stdout, "NO BOUND")
+      == ["b, line 8: unknown target", "c, line 13: unknown target"]
     expect result.stdout.ends_with("\nFAIL: too little stack for a, c; no bound for b, c.\n")
     expect result.exit_code == 1
   })

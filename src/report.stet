@@ -4,6 +4,8 @@ import ./firmware { Context, Firmware, Pc }
 import ./gauge { Frame, Peak }
 import ./lines
 import ./machine { Settings }
+import ./obstacles { Obstacle }
+import ./paths { Paths }
 import ./sizing { Bound }
 import ./survey { Skipped, StackSurvey, Survey }
 
@@ -13,7 +15,12 @@ pub fn text(program: Firmware, settings: Settings, found: Survey) -> Text {
     heading,
     sizes(found),
     section("WORST CASES", found.stacks.map(stack => worst_case(program, stack))),
-    section("PEAKS", listed_peaks(program, found).map(peak => peak_frames(program, found, peak))),
+    section(
+      "PEAKS",
+      listed_peaks(program, found)
+        .map(peak => peak_frames(program, peak, found.measured.frames(peak))),
+    ),
+    if found.all_paths is some(all_paths) { bound_sections(program, found, all_paths) } else { "" },
     section(
       "WHERE PAINT FALLS SHORT",
       found.stacks.filter_map(stack => paint_gaps(program, stack)),
@@ -21,8 +28,10 @@ pub fn text(program: Firmware, settings: Settings, found: Survey) -> Text {
     section("NOT MEASURED", unmeasured(program, found)),
     verdict(found),
   ]
-  sections.filter(part => not part.is_empty()).join("\n")
+  joined(sections)
 }
+
+fn joined(sections: [Text]) -> Text { sections.filter(part => not part.is_empty()).join("\n") }
 
 fn section(title: Str, entries: [Text]) -> Text {
   if entries.is_empty() { "" } else { "{title}\n{entries.join("")}" }
@@ -104,8 +113,12 @@ fn worst_case(program: Firmware, stack: StackSurvey) -> Text {
     "which this run reached"
   }
 
-  rows: List<List<Text>> = estimate.nest.map(peak => ["{peak.bytes}", peak_title(program, peak)])
-  "{stack.name}: {estimate.worst} bytes, {outcome}\n{byte_rows(rows)}"
+  "{stack.name}: {estimate.worst} bytes, {outcome}\n{nest_rows(program, estimate.nest)}"
+}
+
+fn nest_rows(program: Firmware, nest: [Peak]) -> Text {
+  rows: List<List<Text>> = nest.map(peak => ["{peak.bytes}", peak_title(program, peak)])
+  byte_rows(rows)
 }
 
 // Each task's and handler's highest peak, and any other of its peaks that's in a worst case.
@@ -125,8 +138,7 @@ fn listed_peaks(program: Firmware, found: Survey) -> List<Peak> {
 }
 
 // Equal frames in a row, as from recursion, share a line.
-fn peak_frames(program: Firmware, found: Survey, peak: Peak) -> Text {
-  frames = found.measured.frames(peak)
+fn peak_frames(program: Firmware, peak: Peak, frames: [Frame]) -> Text {
   var rows = List<List<Text>>()
   for repeats in frames.chunks_by(frame => frame) {
     frame = repeats[0]
@@ -141,6 +153,30 @@ fn peak_frames(program: Firmware, found: Survey, peak: Peak) -> Text {
 fn place_of(program: Firmware, pc: Pc) -> Text {
   origin = program.origins[pc]
   "{origin.routine}, line {origin.line}"
+}
+
+fn bound_sections(program: Firmware, found: Survey, all_paths: Paths) -> Text {
+  var nests = List<Text>(), mentioned = List<Peak>()
+  for stack in found.stacks {
+    if stack.estimate.bound is :known(nest, bytes) and bytes > stack.estimate.worst {
+      nests.push("{stack.name}: {bytes} bytes\n{nest_rows(program, nest)}")
+      for peak in nest { mentioned.push_unique(peak) }
+    }
+  }
+
+  listed = program.contexts().flat_map(context => mentioned.filter(peak => peak.context == context))
+  joined([
+    section("BOUNDS", nests),
+    section(
+      "DEEPEST PATHS",
+      listed.map(peak => peak_frames(program, peak, all_paths.frames(peak))),
+    ),
+    section("NO BOUND", all_paths.obstacles.found.map(obstacle => obstacle_row(program, obstacle))),
+  ])
+}
+
+fn obstacle_row(program: Firmware, obstacle: Obstacle) -> Text {
+  "{program.origins[obstacle.routine].routine}, line {obstacle.line}: {obstacle.kind.description}\n"
 }
 
 fn paint_gaps(program: Firmware, stack: StackSurvey) -> Text? {
