@@ -5,6 +5,7 @@ import ./generated
 import ./memory { Fault }
 import ./plain { Plain }
 import ./plain_report { PeakKey }
+import ./winding
 
 const pump: [u8] = embed "../examples/pump.fw"
 const pump_report: [u8] = embed "../examples/pump.txt"
@@ -177,9 +178,17 @@ fn printed_nests(printed: Str, model: Plain) -> List<List<PeakKey>> {
   nests
 }
 
-fn expect_plain_report(text: Str, cycles: Int, seed: u64, fill: u8, margin: Int) {
+fn expect_plain_report(
+  text: Str,
+  cycles: Int,
+  seed: u64,
+  fill: u8,
+  margin: Int,
+  all_paths: Bool = false,
+) {
   model = plain.run(text, cycles, seed, fill)
-  result = gauge(text, "--cycles {cycles} --seed {seed} --fill {fill} --margin {margin}")
+  options = "--cycles {cycles} --seed {seed} --fill {fill} --margin {margin}"
+  result = gauge(text, if all_paths { "{options} --all-paths" } else { options })
   if model.crash_message() is some(message) {
     expect result == CommandResult { exit_code: 3, stderr: "headroom: a.fw:{message}\n" }
     return
@@ -191,8 +200,9 @@ fn expect_plain_report(text: Str, cycles: Int, seed: u64, fill: u8, margin: Int)
     expect nest.sum(key => plain.total(model.peaks[key])) == model.worst(stack)
   }
 
-  expected = plain_report.of(model, seed, margin, nests)
-  expect result.stdout.lines().map(line => line.words().list().join(" ")) == expected.lines
+  printed: List<Text> = result.stdout.lines().map(line => line.words().list().join(" "))
+  expected = plain_report.of(model, seed, margin, nests, if all_paths { printed } else { none })
+  expect printed == expected.lines
   expect result.stderr == "" and result.exit_code == if expected.passes { 0 } else { 1 }
 }
 
@@ -214,6 +224,13 @@ test "wherever a run ends or gets stuck, the report is the plain controller's" (
     for cycles in 1..=40 { expect_plain_report(text, cycles, seed, 0xa5, 0) }
     expect_plain_report(text, 300, seed, 0xa5, 0)
   })
+}
+
+test "the report with `--all-paths` is the plain search's" (seed: u64, margin: Percent)
+    with scenarios {
+  set_time_limit(120s)
+  text = each(winding.firmware_text(seed), branching.firmware_text(seed))
+  with_tool(() => expect_plain_report(text, 300, seed, 0xa5, margin, all_paths: true))
 }
 
 test "the example's report is the plain controller's" with scenarios {

@@ -3,6 +3,8 @@
 import ./firmware { Context }
 import ./listing
 import ./plain { Plain, PlainFrame, total }
+import ./plain_obstacles
+import ./plain_paths
 
 // A peak's task or handler, and the lines that it had masked.
 pub type PeakKey = (Context, List<Int>)
@@ -10,17 +12,38 @@ pub type PeakKey = (Context, List<Int>)
 pub data Expected { lines: List<Text>, passes: Bool }
 
 // Several nests can tie for the worst, so the caller says which were printed, and checks them.
-pub fn of(model: Plain, seed: u64, margin: Int, nests: [List<PeakKey>]) -> Expected {
-  var sizes: List<Text> = ["stack declared painted reached worst suggested"]
+// Bounds and paths can tie too, so for `--all-paths` it gives the printed lines to choose by.
+pub fn of(
+  model: Plain,
+  seed: u64,
+  margin: Int,
+  nests: [List<PeakKey>],
+  all_paths: List<Text>?,
+) -> Expected {
+  bounded = all_paths.map(_ => on_all_paths(model))
+  column: Text = if all_paths is none { "" } else { " bound" }
+  var sizes: List<Text> = ["stack declared painted reached worst{column} suggested"]
+  var unbounded = List<Text>()
   var worst_cases = List<Text>(), paint = List<Text>(), small = List<Text>()
   for number, stack in model.program.stacks {
     (reached, worst) = (model.reached[number], model.worst(number))
-    var suggested = worst
-    while suggested * 100 < worst * (100 + margin) { suggested += 4 }
+    bound = if bounded is some(paths) { bound_of(paths, number) } else { none }
+    needed = bound else worst
+    var suggested = needed
+    while suggested * 100 < needed * (100 + margin) { suggested += 4 }
     if stack.declared < suggested { small.push(stack.name) }
 
-    numbers = "{stack.declared} {model.painted(number)} {reached} {worst} {suggested}"
-    sizes.push("{stack.name} {numbers} {advice(stack.declared, reached, worst, suggested)}")
+    var numbers = "{stack.declared} {model.painted(number)} {reached} {worst}"
+    var comment = advice(stack.declared, reached, worst, needed, suggested)
+    if bound is some(bytes) {
+      numbers.add(" {bytes}")
+    } else if all_paths is not none {
+      numbers.add(" -")
+      unbounded.push(stack.name)
+      if comment.ends_with("to spare") { comment = "no bound" }
+    }
+
+    sizes.push("{stack.name} {numbers} {suggested} {comment}")
     outcome = if worst == reached {
       "which this run reached"
     } else {
@@ -43,6 +66,7 @@ pub fn of(model: Plain, seed: u64, margin: Int, nests: [List<PeakKey>]) -> Expec
     reasons.push("not every handler finished")
   }
 
+  if not unbounded.is_empty() { reasons.push("no bound for {unbounded.join(", ")}") }
   verdict = if reasons.is_empty() {
     "PASS: every stack has its suggested size."
   } else {
@@ -56,6 +80,10 @@ pub fn of(model: Plain, seed: u64, margin: Int, nests: [List<PeakKey>]) -> Expec
   ]
   lines += sizes + [""]
   lines += section("WORST CASES", worst_cases) + section("PEAKS", peaks(model, nests))
+  if bounded is some(paths) and all_paths is some(printed) {
+    lines += bound_sections(model, paths, printed)
+  }
+
   lines += section("WHERE PAINT FALLS SHORT", paint)
   lines += section("NOT MEASURED", incomplete(model) + skipped(model) + uncalled(model))
   Expected { lines: lines + [verdict], passes: reasons.is_empty() }
@@ -65,9 +93,10 @@ fn section(heading: Text, lines: List<Text>) -> List<Text> {
   if lines.is_empty() { [] } else { [heading] + lines + [""] }
 }
 
-fn advice(declared: Int, reached: Int, worst: Int, suggested: Int) -> Text {
+fn advice(declared: Int, reached: Int, worst: Int, bound: Int, suggested: Int) -> Text {
   if declared >= suggested { return "{declared - suggested} to spare" }
-  if declared >= worst { return "short of the margin: add {suggested - declared}" }
+  if declared >= bound { return "short of the margin: add {suggested - declared}" }
+  if declared >= worst { return "may overflow: add {suggested - declared}" }
   if declared >= reached { return "can overflow: add {suggested - declared}" }
   "overflowed: add {suggested - declared}"
 }
@@ -105,15 +134,83 @@ fn peaks(model: Plain, nests: [List<PeakKey>]) -> List<Text> {
       }
     }
 
-    for key in keys {
-      frames = model.peaks[key]
-      lines.push("{title(model, key)}: {total(frames)} bytes")
-      if context is :handler(_) { lines.push("20 saved registers") }
-      lines += frame_rows(model, frames[if context is :handler(_) { 1 } else { 0 }..])
-    }
+    for key in keys { lines += peak_rows(model, key, model.peaks[key]) }
   }
 
   lines
+}
+
+fn peak_rows(model: Plain, key: PeakKey, frames: [PlainFrame]) -> List<Text> {
+  var lines: List<Text> = ["{title(model, key)}: {total(frames)} bytes"]
+  if key.0 is :handler(_) { lines.push("20 saved registers") }
+  lines + frame_rows(model, frames[if key.0 is :handler(_) { 1 } else { 0 }..])
+}
+
+// Returns the model with the peaks on all paths in place of the run's. What's obstructed has none.
+fn on_all_paths(model: Plain) -> Plain {
+  var peaks_found = Map<PeakKey, List<PlainFrame>>()
+  for context in contexts(model)
+      .filter(each => plain_obstacles.of(model.program, each).is_empty()) {
+    for masked, bytes in plain_paths.peaks(model.program, context) {
+      peaks_found[(context, masked)] = [PlainFrame { pc: 0, bytes }]
+    }
+  }
+
+  Plain { ..model, peaks: peaks_found }
+}
+
+fn bound_of(paths: Plain, stack: Int) -> Int? {
+  (tasks, has_shared_stack) = (paths.tasks.size, paths.program.stacks.size > paths.tasks.size)
+  var users: List<Context> = if stack < tasks { [:task(stack)] } else { [] }
+  if stack == tasks or not has_shared_stack {
+    users += List.filled_by(paths.program.handlers.size, line => Context.handler(line))
+  }
+
+  if not users.all(context => paths.peaks.has((context, []))) { return none }
+
+  // Even a task that's obstructed starts with nothing masked.
+  var started = copy paths
+  _ = started.peaks.get_or_insert((:task(0), []), [])
+  started.worst(stack)
+}
+
+fn bound_sections(model: Plain, paths: Plain, printed: [Text]) -> List<Text> {
+  rows: List<(Text, PeakKey)> =
+    paths.peaks.map((key, frames) => ("{total(frames)} {title(model, key)}", key))
+  by_row = Map.of_pairs(rows)
+  var nests = List<Text>(), mentioned = List<PeakKey>()
+  for number, stack in model.program.stacks {
+    bound = bound_of(paths, number) else continue
+    if bound <= model.worst(number) { continue }
+    nests.push("{stack.name}: {bound} bytes")
+    var at =
+      printed.find(nests[nests.size - 1]) else panic("the bound of {stack.name} isn't listed")
+    var nest = List<PeakKey>()
+    while by_row.get(printed[at + 1]) is some(key) {
+      nest.push(key)
+      mentioned.push_unique(key)
+      nests.push(printed[at + 1])
+      at += 1
+    }
+
+    expect paths.can_nest(number, nest) and nest.sum(key => total(paths.peaks[key])) == bound
+  }
+
+  var deepest = List<Text>()
+  for key in contexts(model).flat_map(context => mentioned.filter(each => each.0 == context)) {
+    rest = printed[(printed.find("DEEPEST PATHS") else 0) + 1 + deepest.size..]
+    choices = plain_paths.frames_at(model.program, key.0, key.1, total(paths.peaks[key]))
+      .map(frames => peak_rows(model, key, frames))
+    deepest += choices.first_where(choice => rest.first_items(choice.size) == choice)
+      else choices[0]
+  }
+
+  names = ["size in a register", "unknown target", "recursion", "unbalanced stack"]
+  found = Set.of(contexts(model).flat_map(context => plain_obstacles.of(model.program, context)))
+  obstacles: List<Text> = found.keys()
+    .sorted()
+    .map(((line, kind, routine)) => "{routine}, line {line}: {names[kind - 1]}")
+  section("BOUNDS", nests) + section("DEEPEST PATHS", deepest) + section("NO BOUND", obstacles)
 }
 
 fn frame_rows(model: Plain, frames: [PlainFrame]) -> List<Text> {
