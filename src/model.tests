@@ -89,8 +89,14 @@ test "the peaks on all paths and their frames are those that a plain search find
   found = paths.of(program)
   for context in program.contexts().filter(each => not found.obstacles.obstructed.has(each)) {
     own = found.peaks.filter(peak => peak.context == context)
-    expect Map.of(own, peak => (masked_lines(peak), Int(peak.bytes)))
-      == plain_paths.peaks(read_plainly, context)
+
+    // A peak may only be left out for one that's as deep, and lets in all that it does.
+    for masked, bytes in plain_paths.peaks(read_plainly, context) {
+      expect own.any(
+        peak => peak.bytes >= bytes and masked_lines(peak).all(line => masked.has(line))
+      )
+    }
+
     for peak in own {
       frames = found.frames(peak)
         .map(frame => PlainFrame { pc: frame.pc else program.entry(context), bytes: frame.bytes })

@@ -30,6 +30,8 @@ pub fn of(program: Firmware) -> Obstacles {
   }
 
   found.append(recursions(program, calls))
+
+  // allow(slow-guard): There are at most 32 starts.
   is_reached = calls.reached(program.contexts().map(context => Int(program.entry(context))))
   found.retain(obstacle => is_reached[obstacle.routine])
   found.sort_by(obstacle => (obstacle.line, Int(obstacle.kind)))

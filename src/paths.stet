@@ -4,6 +4,9 @@
 // can do depends only on how it's entered. So each way to enter it is walked once, and its callers
 // use the summary. Tasks and handlers share the summaries, so a mask has a bit for every line until
 // it's made into a peak.
+//
+// A path is dropped where another has already been with only some of its mask. That one can go
+// everywhere that it could, just as deep, and lets in every handler that it would.
 import ./firmware { Context, Firmware, Instruction, Pc, word_bytes }
 import ./flow
 import ./gauge { Frame, Peak }
@@ -27,7 +30,8 @@ data Summary { first: Size, end: Size, exits: List<Lines> }
 
 pub type Paths {
   pub readonly obstacles: Obstacles,
-  // Those of the tasks and handlers that aren't obstructed. `frames` gives their calls.
+  // Each point on a path has a peak that's as deep, and masks nothing that it doesn't. What's
+  // obstructed has none. `frames` gives their calls.
   pub readonly peaks: List<Peak> = [],
   peak_points: Map<(Context, Lines), Size> = Map(),
   points: List<Point> = [],
@@ -100,20 +104,26 @@ pub fn Paths.frames(self, peak: Peak) -> List<Frame> {
 // The work in progress on one way to enter a routine.
 type Walk {
   entry: Entry,
-  // The routine's bytes before each instruction, for each mask that it's reached with. The first
-  // `done` have been followed.
-  reached: Map<(Pc, Lines), Size>,
-  done: Size = 0,
+  pending: Heap<Arrival>,
+  // The masks that each instruction has been followed with.
+  followed: Map<Pc, List<Lines>> = Map(),
   // Each point that was deeper than all before it with its mask, and the most bytes for each mask.
   records: List<Point>,
   deepest: Map<Lines, Size>,
   exits: Set<Lines> = Set(),
 }
 
+// A path that has come to an instruction, and hasn't run it yet.
+data Arrival { pc: Pc, mask: Lines, bytes: Size }
+
+// In this order, branches meet before any of them goes on, and a mask comes before those that
+// include it. So as many as possible are dropped.
+fn comes_first(a: Arrival, b: Arrival) -> Bool { (a.pc, a.mask) < (b.pc, b.mask) }
+
 fn Walk.new(entry: Entry, bytes: Size) -> Walk {
   Walk {
     entry,
-    reached: Map.of_pairs([((entry.start, entry.mask), bytes)]),
+    pending: Heap.of([Arrival { pc: entry.start, mask: entry.mask, bytes }], comes_first),
     records: [Point { mask: entry.mask, bytes, pc: entry.start }],
     deepest: Map.of_pairs([(entry.mask, bytes)]),
   }
@@ -127,19 +137,27 @@ fn Walk.resume(
   summaries: Map<Entry, Summary>,
   points: [Point],
 ) -> List<Entry> {
-  while @done < @reached.size {
-    ((pc, mask), bytes) = (@reached.key_at(@done), @reached.value_at(@done))
+  while @pending.pop(comes_first) is some(arrival) {
+    Arrival { pc, mask, bytes } = arrival
+    if @followed.get(pc) is some(masks) and masks.any(earlier => (earlier & ~mask) == 0) {
+      continue
+    }
+
     instruction = program.code[pc]
     if instruction.op is :call {
       entries = @entries_from(program, pc, mask)
       needed = entries.filter(entry => not summaries.has(entry))
-      if not needed.is_empty() { return needed }
+      if not needed.is_empty() {
+        @pending.push(arrival, comes_first)
+        return needed
+      }
+
       for entry in entries { @follow_call(pc, bytes, summaries[entry], points) }
     } else {
       @follow(instruction, pc, mask, bytes)
     }
 
-    @done += 1
+    @followed.get_or_insert(pc, []).push(mask)
   }
 
   []
@@ -163,14 +181,18 @@ fn Walk.follow_call(edit self, site: Pc, bytes: Size, callee: Summary, points: [
     @note(Point { ..points[at], bytes: bytes + points[at].bytes, call })
   }
 
-  for mask in callee.exits { @reached[(site + 1, mask)] = bytes }
+  for mask in callee.exits {
+    @pending.push(Arrival { pc: site + 1, mask, bytes }, comes_first)
+  }
 }
 
 fn Walk.follow(edit self, instruction: Instruction, pc: Pc, mask: Lines, bytes: Size) {
   after = Point { mask: mask_after(instruction, mask), bytes: bytes + flow.growth(instruction), pc }
   if after.mask != mask or after.bytes > bytes { @note(after) }
   if instruction.op is :ret { @exits.add(mask) }
-  flow.for_each_next(instruction, pc, next => { @reached[(next, after.mask)] = after.bytes })
+  flow.for_each_next(instruction, pc, next => {
+    @pending.push(Arrival { pc: next, mask: after.mask, bytes: after.bytes }, comes_first)
+  })
 }
 
 // A point is noted after all those on the path that led to it. So keeping the first of equals gives

@@ -31,7 +31,13 @@ test "a path goes either way at a branch, and only one way at a jump" {
 test "a mask follows a path into calls, out of them and around loops" {
   expect task_peaks("mask low | call f | reserve 40 | halt | func f | mask high | unmask low | ret")
     == "[0] 2:0, [1] 3:0 7:4, [2] 4:40, [3] 3:0 7:4"
-  expect task_peaks("top: push 0 | pop r0 | mask low | jump top") == "[0] 2:4, [1] 2:4"
+  expect task_peaks("mask low | top: push 0 | pop r0 | unmask low | jump top") == "[0] 3:4, [1] 3:4"
+}
+
+test "a path is only dropped for one that masks no more than it does" {
+  expect task_peaks("top: push 0 | pop r0 | mask low | jump top") == "[0] 2:4, [1] 4:0"
+  expect task_peaks("mask high | beq r0, 0, out | setmask 1 | out: push 0 | halt")
+    == "[0] 2:0, [1] 5:4, [2] 5:4"
 }
 
 test "a `setmask` is exact, unless it uses a register" {
