@@ -92,6 +92,8 @@ pub fn Paths.frames(self, peak: Peak) -> List<Frame> {
 
   var at = @peak_points[(peak.context, peak.mask)]
   while @points[at].call is some(call) {
+    invariant frames.sum(frame => frame.bytes) + bytes_left == peak.bytes
+
     inner_bytes = @points[call.inner].bytes
     frames.push(Frame { pc: call.site, bytes: bytes_left - inner_bytes })
     (at, bytes_left) = (call.inner, inner_bytes)
