@@ -8,6 +8,7 @@ behind each peak, and the places where a painted fill pattern would show too lit
     stet release -o out/headroom
     out/headroom examples/pump.fw
     out/headroom examples/pump.fw --cycles 50000000 --seed 7 --fill 0xcc --margin 10
+    out/headroom examples/pump.fw --all-paths
 
 The first report includes this. [examples/pump.txt](examples/pump.txt) has all of it.
 
@@ -24,10 +25,10 @@ The first report includes this. [examples/pump.txt](examples/pump.txt) has all o
 `painted` is what a scan for the fill pattern would read, `reached` is how deep the stack really
 went, and `worst` is the deepest possible nest. `suggested` adds the margin, in whole words.
 
-**It measures only the paths that ran.** A deeper recursion or a branch that wasn't taken can need
-more. Under NOT MEASURED, the report lists every instruction that each task and handler skipped, in
-its own code and in the functions that it called, and each function that nothing called. Those don't
-fail the run, so read them before you shrink a stack.
+**Without `--all-paths`, it measures only the paths that ran.** A deeper recursion or a branch that
+wasn't taken can need more. Under NOT MEASURED, the report lists every instruction that each task and
+handler skipped, in its own code and in the functions that it called, and each function that nothing
+called. Those don't fail the run, so read them before you shrink a stack.
 
     NOT MEASURED
     task control skipped regulate, line 39
@@ -39,8 +40,8 @@ fail the run, so read them before you shrink a stack.
 
 | Exit code | Meaning |
 |-|-|
-| 0 | Every stack has its suggested size, every task ran, and every handler finished a turn |
-| 1 | A stack is too small, a task or handler never ran, or a handler never finished |
+| 0 | Every stack has its suggested size (and a bound, with `--all-paths`), every task ran, and every handler finished a turn |
+| 1 | A stack is too small or has no bound, a task or handler never ran, or a handler never finished |
 | 2 | The options or the firmware couldn't be read |
 | 3 | The firmware crashed |
 | 4 | The report couldn't be written |
@@ -48,13 +49,46 @@ fail the run, so read them before you shrink a stack.
 Busy firmware runs at 100 to 250 million cycles a second. Combining the peaks is instant, unless
 there are tens of thousands of different masks: the most that the controller allows takes about 20 s.
 
+## Paths that didn't run
+`--all-paths` also works out a `bound` for each stack from the code, and suggests that plus the
+margin. With `stack 156` the example passes, but not with this option.
+[examples/pump-all-paths.txt](examples/pump-all-paths.txt) has that whole report.
+
+    stack    declared  painted  reached  worst  bound  suggested
+    control       156       88       88    156    288        288  may overflow: add 132
+    logger        320       56      132    248    252        252  68 to spare
+
+A path goes either way at every branch, and follows calls and returns. It tracks depth and mask as a
+run would, except that a `setmask` that uses a register leaves nothing masked. The peaks on all paths
+are stacked as the observed ones are. BOUNDS gives the nest behind each bound that exceeds its worst
+case, and DEEPEST PATHS the calls behind those peaks.
+
+**A bound can count pileups that never really happen,** since it doesn't know which way a branch can
+go, what a register holds or when an interrupt comes. It may exceed 64 KiB.
+
+A stack has no bound, and fails the run, if a task or handler that uses it can reach one of these.
+NO BOUND lists them. The first two fixes are promises, and a run that breaks one crashes.
+
+| Obstacle | What it is | Fix |
+|-|-|-|
+| `unknown target` | A `call` whose value uses a register, or isn't a function | `call VALUE to NAME NAME…` |
+| `recursion` | A function that can call itself | `func NAME depth N`. Recursion through another function has to be rewritten |
+| `size in a register` | A `reserve` or `release` that uses one | Reserve a fixed size |
+| `unbalanced stack` | Paths meet with different frame sizes, or one takes off too much, returns with bytes left, or moves the stack by a size that's unaligned or over 64 KiB | Balance the routine |
+
+Thousands of functions and branches, with a handful of masks, take under a second. A `depth`
+multiplies its function's share of that: 3,000 functions that all recurse 255 deep took 3 to 15 s,
+and up to 700 MB. Time and memory also grow with the number of masks that can reach one instruction,
+not counting those that include another.
+
 ## What's proved
 These hold for any firmware, seed and length of run. They start from the assembled firmware, and end
 at the numbers that the report is written from.
 
 - **A suggested size is never below a depth that was reached.** RAM keeps the deepest that each
   stack pointer has been, apart from the gauge, and the worst case is at least that. The suggested
-  size is the worst case plus the margin that was asked for, rounded up to a word.
+  size is the worst case, or the bound if there's one, plus the margin that was asked for, rounded up
+  to a word.
 - **A worst case is possible.** It's made of recorded peaks that belong on that stack, and they add
   up to its total. Each handler in it outranks all that are beneath it, and none of those masks it.
 - **No possible nest of the recorded peaks is deeper.** That each peak has exactly the bytes that
@@ -68,8 +102,14 @@ at the numbers that the report is written from.
   given.
 - **After a crash, nothing is written to standard output,** and the exit code is 3. Finding the
   crash and its line is only tested.
-- **Firmware passes just when every stack has its suggested size, every task and handler ran, and
-  every handler finished a turn.** Otherwise the exit code isn't 0.
+- **A bound is exactly the deepest possible nest of the peaks that were found on paths.** A stack has
+  none just when a task or handler that uses it was found to reach an obstacle. Finding those peaks
+  and obstacles is only tested.
+- **A listed path's frames add up to its bytes.** That they're the frames that a run would give is
+  only tested.
+- **With `--all-paths`, firmware never passes unless every stack has a bound, and room for it.**
+- **Firmware passes just when every stack has its suggested size, and a bound if that was asked for,
+  every task and handler ran, and every handler finished a turn.** Otherwise the exit code isn't 0.
 - **An instruction is listed as skipped by a task or handler that ran just when that one never ran
   it,** and it's in that one's code or in a function that it called. Which routine an instruction is
   in is only tested, as is writing the list as ranges of lines.
@@ -84,6 +124,9 @@ The proofs say nothing about a run that panics, which a bug in the command could
 The proofs rely on two things that the assembler sees to: there's at least one task, and a handler
 only ends once its calls have returned. If either were false, the command would stop with no sizes.
 
+With `--all-paths`, it would also stop if the run's worst case were above a stack's bound. That no
+other run's is, with any seed or length, is only tested.
+
 ## What's only tested
 A plain controller in the tests reads the source for itself, steps one cycle at a time, searches for
 the deepest nest in its own way and writes its own report. The command is compared with it on
@@ -93,6 +136,11 @@ anything can halt or get stuck, is also stopped at each of its first 40 cycles. 
 - the assembler, the controller, RAM, and every peak and its frames
 - every word of the printed report, with different margins and fills, and the exit code
 - each kind of crash, with its line and its message
+
+A plain search follows every path with all of its frames, and looks for obstacles in its own way. On
+small generated firmware, with up to 3 handlers and 3 functions and depths up to 3, it checks each
+obstacle, each peak's frames and the whole report with `--all-paths`. Runs of that firmware, of up to
+20,000 cycles, are checked against its bounds.
 
 The assembler's errors, the options and the report's spacing are tested by examples. Scripts run the
 built command for a billion cycles, and on firmware at the controller's limits.
