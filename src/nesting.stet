@@ -99,6 +99,7 @@ fn best_piles(steps: [Step], all: Lines) -> List<Best> {
 
   var best = List.filled(Int(all) + 1, Best { bytes: 0, step: none })
   for blocked in reverse 0..Int(all) + 1 {
+    // The larger sets already have their answers.
     invariant every done in blocked..best.size { is_best(steps, best, u16(done), best[done]) }
 
     spec before = best
