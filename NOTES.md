@@ -1,5 +1,14 @@
 # Notes
 
+## Open questions
+The ticket for `--ram` doesn't say what happens when BYTES is less than the stacks need in all.
+- **Is it right to refuse a share that's below a depth that was reached?** Suggesting it would break
+  rule 1, and raising it would break rule 12 or 13. So for now there are no sizes, as for a bad option.
+- **Should a share that's below its need be refused too?** For now it's suggested, as the ticket says.
+  So `N to spare` can be more than is safe to take away. But a declared size below its need still
+  fails, even if it covers its share. Rule 11 demands that for a bound, and a worst case is treated
+  alike.
+
 ## Rules that must always hold
 1. A suggested size is never below a depth that the stack actually reached.
 2. Handlers that can't interrupt one another, by priority or by masking, are never stacked together.
@@ -14,6 +23,8 @@
 10. A bound is exactly the deepest nest that the paths' priorities and masks allow, and each listed
     path's frames add up to its bytes.
 11. With `--all-paths`, firmware never passes unless every stack has a bound, and room for it.
+12. The sizes that `--ram` suggests add up to exactly BYTES.
+13. Each of those is a whole number of words, and less than a word from its exact share.
 
 ## Other rules
 - Handlers use the interrupted task's stack, unless the firmware declares `interrupt_stack`.
@@ -56,8 +67,8 @@
   no path goes. Code that can't be reached has none, and its calls don't make a recursion.
 - A task's obstacle leaves its own stack with no bound. A handler's does that to the interrupt stack,
   or to every stack if there's none.
-- The suggested size is the bound plus the margin, and a bound may exceed 64 KiB. A size that covers
-  the worst case but not the bound gets `may overflow`.
+- A stack's need is its bound, which may exceed 64 KiB. A size that covers the worst case but not the
+  bound gets `may overflow`.
 - A stack with no bound keeps the size that its worst case suggests, and fails the run. It says
   `no bound` only in place of `N to spare`. The verdict's last reason names every such stack.
 - BOUNDS has the nest behind each bound that exceeds its worst case. DEEPEST PATHS has each of those
@@ -66,3 +77,13 @@
   Of equal nests or paths, the report may give any.
 - NO BOUND has each obstacle once, by line. `recursion` and then `unbalanced stack` take the line
   that declares their routine.
+
+### With `--ram`
+- Every stack in the table gets a share in proportion to its need, rounded down to a word. The words
+  left over go one each to those that lost most, and then to the earliest. Needs that are all 0 count
+  as equal.
+- BYTES is a multiple of 4 from 4 to 1073741824, in decimal or after `0x`. `--margin 0` may go with it.
+- If any share is below the depth that its stack reached, the exit code is 2 and there's no report.
+  The message names `--ram`, the first such stack, and what the stacks need in all. A crash comes first.
+- `add N` brings a declared size up to its share. If it has its share but not its need, `add N` brings
+  it up to its need.
