@@ -1,4 +1,5 @@
-// headroom FIRMWARE [--cycles N] [--seed N] [--fill BYTE] [--margin PERCENT] [--all-paths]
+// headroom FIRMWARE [--cycles N] [--seed N] [--fill BYTE] [--margin PERCENT | --ram BYTES]
+//   [--all-paths]
 import cli
 import io
 import system
@@ -6,7 +7,8 @@ import ./assembler
 import ./firmware { Firmware }
 import ./machine { Crash, Cycles, Settings }
 import ./report
-import ./sizing { Percent }
+import ./sharing { Ram }
+import ./sizing { Percent, Policy, Shortage }
 import ./source { SourceError }
 import ./survey
 
@@ -17,11 +19,18 @@ data Options {
   seed: u64 = 1,                     // chooses the inputs and the timers' jitter
   fill: Fill = Fill { byte: 0xa5 },  // the byte that the stacks are painted with
   margin: Percent = 0,               // how much to add to each worst case or bound
+  ram: RamOption?,                   // share this much among the stacks, in place of a margin
   all_paths: Bool,                   // also size the stacks for the paths that didn't run
-}
+} where ram is none or margin == 0, "--ram can't be used with a --margin above 0"
 
 Options is cli.Cli {
-  firmware as "FIRMWARE", fill as "--fill BYTE", margin as "--margin PERCENT"
+  firmware as "FIRMWARE", fill as "--fill BYTE", margin as "--margin PERCENT", ram as "--ram BYTES"
+}
+
+fn Options.policy(self) -> Policy {
+  claim if @ram is some(ram) { result == :ram(ram.bytes) } else { result == :margin(@margin) }
+
+  if @ram is some(ram) { :ram(ram.bytes) } else { :margin(@margin) }
 }
 
 data Fill { byte: u8 }
@@ -34,6 +43,20 @@ Fill is FromText {
   misfit = "must be a byte, such as 0xa5"
 
   fn read(text: Str) -> Fill? { Fill { byte: try u8.of(try source.parse_number(text)) } }
+}
+
+data RamOption { bytes: Ram }
+
+RamOption is Shown {
+  fn text(self) -> Text { "{@bytes}" }
+}
+
+RamOption is FromText {
+  misfit = "must be a multiple of 4 from 4 to 1073741824"
+
+  fn read(text: Str) -> RamOption? {
+    RamOption { bytes: try Ram.of(try source.parse_number(text)) }
+  }
 }
 
 table Outcome | exit_code: u8 {
@@ -61,12 +84,17 @@ fn crash_message(file: Str, program: Firmware, crash: Crash) -> Text {
   "{file}:{line}: {program.name(crash.context)} crashed: {crash.fault.message}"
 }
 
+fn shortage_message(program: Firmware, shortage: Shortage) -> Text {
+  name = program.stacks[shortage.stack].name
+  "--ram is too small: {name} would get {shortage.share} bytes, but reached {shortage.reached}. The stacks need {shortage.needed} in all"
+}
+
 fn main() -> u8 {
-  // The report is written from the worst nests of the firmware, with the margin and bounds that
-  // were asked for.
+  // The report is written from the worst nests of the firmware, with the margin or RAM and the
+  // bounds that were asked for.
   claim before report.text(program, _, found) {
     last cli.read<Options> returned options
-      and found.is_of(program, options.margin, options.all_paths)
+      and found.is_of(program, options.policy(), options.all_paths)
   }
 
   // Nothing but that report is printed, and never after a crash.
@@ -87,8 +115,11 @@ fn main() -> u8 {
   program = assembler.assemble(text) catch e { return stop(:bad_input, source_message(file, e)) }
 
   settings = Settings { cycles: options.cycles, seed: options.seed, fill: options.fill.byte }
-  found = survey.of(program, settings, options.margin, options.all_paths) catch crash {
-    return stop(:crashed, crash_message(file, program, crash))
+  found = survey.of(program, settings, options.policy(), options.all_paths) catch e {
+    return match e {
+      Crash(crash) => stop(:crashed, crash_message(file, program, crash))
+      Shortage(shortage) => stop(:bad_input, shortage_message(program, shortage))
+    }
   }
 
   io.write_stdout(report.text(program, settings, found)) catch e {

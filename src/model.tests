@@ -50,7 +50,7 @@ test "memory, peaks, frames, depths and worst cases match the plain controller's
     }) == frames
   }
 
-  for stack, estimate in sizing.estimates(program, run.board, 0) {
+  for stack, estimate in sizing.estimates(program, run.board, :margin(0)) {
     expect estimate.reached == model.reached[stack]
     expect estimate.suggested == model.worst(stack) and estimate.suggested >= model.reached[stack]
     for upper, peak in estimate.nest {
@@ -128,5 +128,5 @@ fn pileup(low: Int, high: Int) -> sizing.Estimate {
       reserve 36 | release 36 | ret
       """.replace("|", "\n")
   )
-  sizing.estimates(program, machine.run(program, Settings { cycles: 99 }).board, 0)[0]
+  sizing.estimates(program, machine.run(program, Settings { cycles: 99 }).board, :margin(0))[0]
 }

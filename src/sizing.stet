@@ -7,8 +7,15 @@ import ./nesting { Layer, Nesting }
 import ./paths { Paths }
 import ./pileup
 import ./processor { Board }
+import ./sharing { Ram }
 
 pub type Percent = Int where 0 <= it <= 1000
+
+// How needs become suggested sizes: each gets a margin, or they share a fixed amount of RAM.
+pub type Policy = margin(Percent) | ram(Ram)
+
+// A stack's share is below the depth that it reached. `needed` is what all of the stacks need.
+pub data Shortage { stack: Size, share: Int, reached: u32, needed: Int }
 
 // A bound is the deepest nest of the peaks on all paths, lowest first.
 pub type Bound = not_sought | obstructed | known(nest: List<Peak>, bytes: Size)
@@ -22,41 +29,52 @@ pub type Estimate {
   pub readonly suggested: Int,
 }
   claim @worst == @nest.sum(peak => peak.bytes)
-  claim @reached <= @worst <= @suggested
-  claim if @bound is :known(_, bytes) { @worst <= bytes <= @suggested }
+  claim @reached <= @worst and @reached <= @suggested
+  claim if @bound is :known(_, bytes) { @worst <= bytes }
+
+pub fn Estimate.need(self) -> Size {
+  if @bound is :known(_, bytes) { bytes } else { @worst }
+}
 
 // Returns an estimate for each stack. Bounds are only sought if the paths are given.
 pub fn estimates(
   program: Firmware,
   board: Board,
-  margin: Percent,
+  policy: Policy,
   all_paths: Paths? = none,
 ) -> List<Estimate> {
   proved require board.is_explained(program)
 
-  claim result.size == program.stacks.size
-  claim every stack, estimate in result {
-    pileup.is_worst(program, board.gauge.peaks, stack, estimate.nest)
-      and estimate.reached == board.memory.high_water(stack)
-      and is_bound(estimate.bound, program, all_paths, stack)
-      and estimate.has_margin(margin)
+  claim if policy is :margin(_) { succeeds }
+  claim if succeeds {
+    result.size == program.stacks.size and follow(result, policy)
+  }
+
+  claim if succeeds {
+    every stack, estimate in result {
+      pileup.is_worst(program, board.gauge.peaks, stack, estimate.nest)
+        and estimate.reached == board.memory.high_water(stack)
+        and is_bound(estimate.bound, program, all_paths, stack)
+    }
   }
 
   piles = piles_of(program, board.gauge.peaks)
   stack_bounds = bounds(program, all_paths)
-  List.filled_by(program.stacks.size, stack => {
+  bare = List.filled_by(program.stacks.size, stack => {
     nest = worst_nest(program, board.gauge.peaks, piles, stack)
     reached = board.memory.reached(stack)
     proof pileup.worst_is_enough(program, board.gauge.peaks, stack, nest, reached)
-    Estimate(nest, reached, stack_bounds[stack], margin)
+    Estimate(nest, reached, stack_bounds[stack])
   })
+
+  with_policy(bare, policy)
 }
 
-fn Estimate.new(nest: [Peak], reached: u32, bound: Bound, margin: Percent) -> Estimate {
+// This suggests just what the stack needs.
+fn Estimate.new(nest: [Peak], reached: u32, bound: Bound) -> Estimate {
   proved require reached <= nest.sum(peak => peak.bytes)
 
   claim result.nest == nest and result.reached == reached and result.bound == bound
-  claim result.has_margin(margin)
 
   worst = u32(nest.sum(peak => Int(peak.bytes)))
   needed = if bound is :known(_, bytes) { bytes } else { worst }
@@ -64,13 +82,57 @@ fn Estimate.new(nest: [Peak], reached: u32, bound: Bound, margin: Percent) -> Es
     panic("a run takes one of the paths, so its worst case is within the bound")
   }
 
-  Estimate { nest, reached, worst, bound, suggested: with_margin(needed, margin) }
+  Estimate { nest, reached, worst, bound, suggested: needed }
 }
 
-// Whether the suggested size is the bound plus the margin, or with no bound, the worst case plus
-// it.
-pub spec fn Estimate.has_margin(self, margin: Int) -> Bool {
-  has_margin(if @bound is :known(_, bytes) { bytes } else { @worst }, margin, @suggested)
+// Fails rather than suggest less than a stack reached.
+fn with_policy(bare: [Estimate], policy: Policy) -> List<Estimate> {
+  claim if succeeds { result.size == bare.size and follow(result, policy) }
+  claim if succeeds {
+    every stack, estimate in result {
+      estimate.nest == bare[stack].nest
+        and estimate.reached == bare[stack].reached
+        and estimate.bound == bare[stack].bound
+    }
+  }
+
+  // Nothing else is refused.
+  claim if fails {
+    policy is :ram(ram)
+      and last sharing.shares returned sizes
+      and sharing.are_shares(sizes, ram, needs_of(bare))
+      and any stack, estimate in bare { sizes[stack] < estimate.reached }
+  }
+
+  needs = bare.map(estimate => estimate.need())
+  sizes = match policy {
+    :margin(margin) => needs.map(need => with_margin(need, margin))
+    :ram(ram) => sharing.shares(ram, needs)
+  }
+
+  for stack, estimate in bare {
+    if sizes[stack] < estimate.reached {
+      fail Shortage { stack, share: sizes[stack], reached: estimate.reached, needed: needs.sum() }
+    }
+  }
+
+  List.filled_by(bare.size, stack => Estimate { ..bare[stack], suggested: sizes[stack] })
+}
+
+// Whether the suggested sizes are the needs plus the margin, or their shares of the RAM.
+pub spec fn follow(found: [Estimate], policy: Policy) -> Bool {
+  needs = needs_of(found)
+  match policy {
+    :margin(margin) => every stack, estimate in found {
+      has_margin(needs[stack], margin, estimate.suggested)
+    }
+    :ram(ram) => sharing.are_shares(found.map(estimate => estimate.suggested), ram, needs)
+  }
+}
+
+// A stack needs its bound, or with no bound, its worst case.
+spec fn needs_of(found: [Estimate]) -> [Size] {
+  found.map(estimate => if estimate.bound is :known(_, bytes) { bytes } else { estimate.worst })
 }
 
 // Whether `size` is the smallest whole number of words that has the margin.

@@ -7,7 +7,7 @@ import ./winding
 fn sized(text: Str) -> List<(u32, u32, Text)> {
   program = assembler.assemble(text.replace("|", "\n"))
   board = machine.run(program, Settings { cycles: 300 }).board
-  estimates(program, board, 0).map(estimate => {
+  estimates(program, board, :margin(0)).map(estimate => {
     names: List<Text> = estimate.nest.map(peak => program.name(peak.context))
     (estimate.reached, estimate.worst, names.join(" "))
   })
@@ -58,7 +58,7 @@ test "a handler that never ran still has its registers saved" {
 fn bounded(text: Str) -> List<(Size?, Int)> {
   program = assembler.assemble(text.replace("|", "\n"))
   board = machine.run(program, Settings { cycles: 300 }).board
-  estimates(program, board, 50, paths.of(program)).map(estimate => {
+  estimates(program, board, :margin(50), paths.of(program)).map(estimate => {
     (if estimate.bound is :known(_, bytes) { bytes } else { none }, estimate.suggested)
   })
 }
@@ -96,7 +96,7 @@ test "no run has a worst case above the bound" (firmware_seed: u64, seed: u64) {
   program = assembler.assemble(winding.firmware_text(firmware_seed))
   board = machine.run(program, Settings { cycles: each(7, 100, 20_000), seed }).board
   all_bounds = bounds(program, paths.of(program))
-  for stack, estimate in estimates(program, board, 0) {
+  for stack, estimate in estimates(program, board, :margin(0)) {
     if all_bounds[stack] is :known(_, bytes) { expect estimate.worst <= bytes }
   }
 }

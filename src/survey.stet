@@ -6,7 +6,7 @@ import ./paint { Reading }
 import ./paths { Paths }
 import ./pileup
 import ./processor { Thread }
-import ./sizing { Estimate, Percent }
+import ./sizing { Estimate, Policy }
 
 pub type Fit = overflowed | can_overflow | may_overflow | short_of_margin | fits
 
@@ -30,17 +30,17 @@ pub data Survey {
   never_called: List<Pc>,
 }
 
-// Whether each of the firmware's stacks has its declared size, its worst nest, its margin, and its
-// bound if that was asked for.
-pub spec fn Survey.is_of(self, program: Firmware, margin: Percent, seeks_bounds: Bool) -> Bool {
+// Whether each of the firmware's stacks has its declared size, its worst nest, the size that the
+// policy suggests, and its bound if that was asked for.
+pub spec fn Survey.is_of(self, program: Firmware, policy: Policy, seeks_bounds: Bool) -> Bool {
   (@all_paths is not none) == seeks_bounds
     and @stacks.size == program.stacks.size
+    and sizing.follow(@stacks.map(stack => stack.estimate), policy)
     and every number, stack in @stacks {
       stack.name == program.stacks[number].name
         and stack.declared == program.stacks[number].declared
         and pileup.is_worst(program, @measured.peaks, number, stack.estimate.nest)
         and sizing.is_bound(stack.estimate.bound, program, @all_paths, number)
-        and stack.estimate.has_margin(margin)
     }
 }
 
@@ -55,10 +55,10 @@ spec fn are_skips_of(listed: [Skipped], program: Firmware, threads: [Thread]) ->
 pub fn of(
   program: Firmware,
   settings: Settings,
-  margin: Percent,
+  policy: Policy,
   seeks_bounds: Bool = false,
 ) -> Survey {
-  claim if succeeds { result.is_of(program, margin, seeks_bounds) }
+  claim if succeeds { result.is_of(program, policy, seeks_bounds) }
 
   // The bounds are those of this firmware's paths.
   claim if succeeds and seeks_bounds {
@@ -114,7 +114,7 @@ pub fn of(
   run = machine.run(program, settings)
   all_paths: Paths? = if seeks_bounds { paths.of(program) } else { none }
   var stacks = List<StackSurvey>()
-  for number, estimate in sizing.estimates(program, run.board, margin, all_paths) {
+  for number, estimate in sizing.estimates(program, run.board, policy, all_paths) {
     stack = program.stacks[number]
     reading = paint.read(program, run.board, number, settings.fill)
     stacks.push(StackSurvey {
@@ -173,7 +173,10 @@ pub fn StackSurvey.fit(self) -> Fit {
 pub fn Survey.passes(self) -> Bool {
   claim result
     == (@never_ran.is_empty() and @never_finished.is_empty() and every stack in @stacks {
-      stack.declared >= stack.estimate.suggested and stack.estimate.bound is not :obstructed
+      stack.declared >= stack.estimate.suggested
+        and stack.declared >= stack.estimate.worst
+        and (if stack.estimate.bound is :known(_, bytes) { stack.declared >= bytes })
+        and stack.estimate.bound is not :obstructed
     })
 
   // Firmware that overflowed a stack never passes.

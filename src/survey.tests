@@ -1,9 +1,10 @@
 import random
 import ./assembler
 import ./plain
+import ./sizing { Percent }
 
 fn surveyed(text: Str) -> Survey {
-  of(assembler.assemble(text.replace("|", "\n")), Settings { cycles: 200 }, 10)
+  of(assembler.assemble(text.replace("|", "\n")), Settings { cycles: 200 }, :margin(10))
 }
 
 // This reaches 40 bytes, and could reach 60. With its margin, it needs 68.
@@ -26,7 +27,12 @@ fn with_bound(declared: Int, skipped: Str) -> Survey {
     task a priority 1 stack {declared} | reserve 8 | beq r0, 0, out | {skipped} | out: release 8 | ret
     interrupt h priority 1 every 99 | ret
     """
-  of(assembler.assemble(text.replace("|", "\n")), Settings { cycles: 200 }, 10, seeks_bounds: true)
+  of(
+    assembler.assemble(text.replace("|", "\n")),
+    Settings { cycles: 200 },
+    :margin(10),
+    seeks_bounds: true,
+  )
 }
 
 test "a stack with a bound fits once it has that and the margin" {
@@ -67,7 +73,7 @@ test "skipped code is listed, and doesn't fail the survey" {
 
 test "a function is called once its `call` has run, even if the run ends there" {
   program = assembler.assemble("task a priority 1 stack 4\ncall f\nret\nfunc f\nmov r0, 1\nret")
-  found = of(program, Settings { cycles: 1 }, 0)
+  found = of(program, Settings { cycles: 1 }, :margin(0))
   expect found.skipped == [Skipped { context: :task(0), instructions: [1, 2, 3] }]
   expect found.never_called == []
 }
@@ -101,7 +107,7 @@ fn cut_short(more: Str, cycles: Int) -> Survey {
     interrupt deep priority 1 every 50 | reserve 400 | release 400 | ret
     {more}
     """
-  of(assembler.assemble(text.replace("|", "\n")), Settings { cycles }, 0)
+  of(assembler.assemble(text.replace("|", "\n")), Settings { cycles }, :margin(0))
 }
 
 test "a handler that was entered but got no further never ran" {
@@ -125,7 +131,7 @@ test "whenever a run ends, what never ran is what had nothing measured" (seed: u
 
   program = assembler.assemble(text)
   for cycles in 1..=20 {
-    found = of(program, Settings { cycles }, 0)
+    found = of(program, Settings { cycles }, :margin(0))
     unmeasured = program.contexts().filter(context => {
       reserve = program.entry(context) + if context is :handler(_) { 1 } else { 0 }
       depths =
@@ -152,7 +158,9 @@ test "wherever a run ends, a stack that's too small for its handlers never passe
   }
 
   program = assembler.assemble("task a priority 1 stack {needed - 1}\nret\n{handlers}")
-  for cycles in 1..=50 { expect not of(program, Settings { cycles }, 0).passes() }
+  for cycles in 1..=50 {
+    expect not of(program, Settings { cycles }, :margin(0)).passes()
+  }
 }
 
 // The peaks never meet in the run, so together they can be far more than one stack can grow to.
@@ -177,5 +185,5 @@ fn some_stack_use(edit rng: random.Rng) -> Text {
 fn with_sizes(sizes: List<Int>, rest: Str, margin: Percent) -> Survey {
   shared_stack = if sizes.get(1) is some(size) { "interrupt_stack {size}\n" } else { "" }
   text = "{shared_stack}task a priority 1 stack {sizes[0]}\n{rest}"
-  of(assembler.assemble(text), Settings { cycles: 200 }, margin)
+  of(assembler.assemble(text), Settings { cycles: 200 }, :margin(margin))
 }
