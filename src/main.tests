@@ -185,12 +185,19 @@ fn expect_plain_report(
   fill: u8,
   margin: Int,
   all_paths: Bool = false,
+  ram: Int? = none,
 ) {
   model = plain.run(text, cycles, seed, fill)
-  options = "--cycles {cycles} --seed {seed} --fill {fill} --margin {margin}"
+  var options = "--cycles {cycles} --seed {seed} --fill {fill} --margin {margin}"
+  if ram is some(bytes) { options.add(" --ram {bytes}") }
   result = gauge(text, if all_paths { "{options} --all-paths" } else { options })
   if model.crash_message() is some(message) {
     expect result == CommandResult { exit_code: 3, stderr: "headroom: a.fw:{message}\n" }
+    return
+  }
+
+  if ram is some(bytes) and plain_report.shortage(model, bytes, all_paths) is some(message) {
+    expect result == CommandResult { exit_code: 2, stderr: "headroom: {message}\n" }
     return
   }
 
@@ -201,7 +208,8 @@ fn expect_plain_report(
   }
 
   printed: List<Text> = result.stdout.lines().map(line => line.words().list().join(" "))
-  expected = plain_report.of(model, seed, margin, nests, if all_paths { printed } else { none })
+  expected =
+    plain_report.of(model, seed, margin, ram, nests, if all_paths { printed } else { none })
   expect printed == expected.lines
   expect result.stderr == "" and result.exit_code == if expected.passes { 0 } else { 1 }
 }
@@ -231,6 +239,19 @@ test "the report with `--all-paths` is the plain search's" (seed: u64, margin: P
   set_time_limit(120s)
   text = each(winding.firmware_text(seed), branching.firmware_text(seed))
   with_tool(() => expect_plain_report(text, 300, seed, 0xa5, margin, all_paths: true))
+}
+
+// The RAM goes from the least that's allowed to the most, by way of about what the stacks need.
+test "the report with `--ram` is the plain controller's" (seed: u64, all_paths: Bool, words: u8)
+    with scenarios {
+  set_time_limit(120s)
+  text = if all_paths { winding.firmware_text(seed) } else { generated.firmware_text(seed) }
+  needed = plain_report.needs(plain.run(text, 300, seed, 0xa5), all_paths).sum()
+  with_tool(() => {
+    for ram in [4, needed / 8 * 4, needed - 4, needed, needed + 4 * Int(words), 1 << 30] {
+      expect_plain_report(text, 300, seed, 0xa5, 0, all_paths, max(ram, 4))
+    }
+  })
 }
 
 test "the example's report is the plain controller's" with scenarios {

@@ -17,6 +17,7 @@ pub fn of(
   model: Plain,
   seed: u64,
   margin: Int,
+  ram: Int?,
   nests: [List<PeakKey>],
   all_paths: List<Text>?,
 ) -> Expected {
@@ -25,13 +26,15 @@ pub fn of(
   var sizes: List<Text> = ["stack declared painted reached worst{column} suggested"]
   var unbounded = List<Text>()
   var worst_cases = List<Text>(), paint = List<Text>(), small = List<Text>()
+  shared_out = ram.map(bytes => shares(needs(model, all_paths is not none), bytes))
   for number, stack in model.program.stacks {
     (reached, worst) = (model.reached[number], model.worst(number))
     bound = if bounded is some(paths) { bound_of(paths, number) } else { none }
     needed = bound else worst
     var suggested = needed
     while suggested * 100 < needed * (100 + margin) { suggested += 4 }
-    if stack.declared < suggested { small.push(stack.name) }
+    if shared_out is some(each_share) { suggested = each_share[number] }
+    if stack.declared < suggested or stack.declared < needed { small.push(stack.name) }
 
     var numbers = "{stack.declared} {model.painted(number)} {reached} {worst}"
     var comment = advice(stack.declared, reached, worst, needed, suggested)
@@ -89,16 +92,48 @@ pub fn of(
   Expected { lines: lines + [verdict], passes: reasons.is_empty() }
 }
 
+pub fn needs(model: Plain, seeks_bounds: Bool) -> List<Int> {
+  worst = List.filled_by(model.program.stacks.size, stack => Int(model.worst(stack)))
+  if not seeks_bounds { return worst }
+  paths = on_all_paths(model)
+  List.filled_by(worst.size, stack => bound_of(paths, stack) else worst[stack])
+}
+
+fn shares(needed: [Int], ram: Int) -> List<Int> {
+  parts = needed.map(need => if needed.sum() == 0 { 1 } else { need })
+  var words = parts.map(part => ram / 4 * part / parts.sum())
+  by_loss = List
+    .filled_by(parts.size, stack => stack)
+    .sorted_by(stack => (words[stack] * parts.sum() - ram / 4 * parts[stack], stack))
+  left_over = ram / 4 - words.sum()
+  for stack in by_loss[..left_over] { words[stack] += 1 }
+  words.map(count => 4 * count)
+}
+
+// Returns the error if some stack's share is less than it reached.
+pub fn shortage(model: Plain, ram: Int, seeks_bounds: Bool) -> Text? {
+  needed = needs(model, seeks_bounds)
+  for stack, share in shares(needed, ram) {
+    (name, reached) = (model.program.stacks[stack].name, model.reached[stack])
+    if share < reached {
+      return "--ram is too small: {name} would get {share} bytes, but reached {reached}. The stacks need {needed.sum()} in all"
+    }
+  }
+
+  none
+}
+
 fn section(heading: Text, lines: List<Text>) -> List<Text> {
   if lines.is_empty() { [] } else { [heading] + lines + [""] }
 }
 
 fn advice(declared: Int, reached: Int, worst: Int, bound: Int, suggested: Int) -> Text {
-  if declared >= suggested { return "{declared - suggested} to spare" }
+  if declared >= suggested and declared >= bound { return "{declared - suggested} to spare" }
   if declared >= bound { return "short of the margin: add {suggested - declared}" }
-  if declared >= worst { return "may overflow: add {suggested - declared}" }
-  if declared >= reached { return "can overflow: add {suggested - declared}" }
-  "overflowed: add {suggested - declared}"
+  wanted = if declared >= suggested { bound } else { suggested }
+  if declared >= worst { return "may overflow: add {wanted - declared}" }
+  if declared >= reached { return "can overflow: add {wanted - declared}" }
+  "overflowed: add {wanted - declared}"
 }
 
 fn contexts(model: Plain) -> List<Context> {
