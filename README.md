@@ -9,6 +9,7 @@ behind each peak, and the places where a painted fill pattern would show too lit
     out/headroom examples/pump.fw
     out/headroom examples/pump.fw --cycles 50000000 --seed 7 --fill 0xcc --margin 10
     out/headroom examples/pump.fw --all-paths
+    out/headroom examples/pump.fw --ram 512
 
 The first report includes this. [examples/pump.txt](examples/pump.txt) has all of it.
 
@@ -24,6 +25,7 @@ The first report includes this. [examples/pump.txt](examples/pump.txt) has all o
 
 `painted` is what a scan for the fill pattern would read, `reached` is how deep the stack really
 went, and `worst` is the deepest possible nest. `suggested` adds the margin, in whole words.
+A stack's *need* is its bound, if `--all-paths` gives it one, and otherwise its worst case.
 
 **Without `--all-paths`, it measures only the paths that ran.** A deeper recursion or a branch that
 wasn't taken can need more. Under NOT MEASURED, the report lists every instruction that each task and
@@ -40,9 +42,9 @@ called. Those don't fail the run, so read them before you shrink a stack.
 
 | Exit code | Meaning |
 |-|-|
-| 0 | Every stack has its suggested size (and a bound, with `--all-paths`), every task ran, and every handler finished a turn |
+| 0 | Every stack has its suggested size and its need (and a bound, with `--all-paths`), every task ran, and every handler finished a turn |
 | 1 | A stack is too small or has no bound, a task or handler never ran, or a handler never finished |
-| 2 | The options or the firmware couldn't be read |
+| 2 | The options or the firmware couldn't be read, or `--ram` gives a stack less than it reached |
 | 3 | The firmware crashed |
 | 4 | The report couldn't be written |
 
@@ -81,14 +83,34 @@ multiplies its function's share of that: 3,000 functions that all recurse 255 de
 and up to 700 MB. Time and memory also grow with the number of masks that can reach one instruction,
 not counting those that include another.
 
+## A fixed amount of RAM
+`--ram BYTES` shares that RAM among all of the stacks in proportion to their needs, in place of a
+margin. BYTES is a multiple of 4 from 4 to 1073741824, and may begin with `0x`. With `--ram 512`:
+
+    stack    declared  painted  reached  worst  suggested
+    control       128       88       88    156        196  can overflow: add 68
+    logger        320       56      132    248        316  4 to spare
+
+Each share is rounded down to a word. The words left over go one each to the stacks that lost most by
+that, and among equals to the earliest. If every need is 0, they count as equal.
+
+**If BYTES is less than the stacks need in all, some shares are too small to be safe,** and `N to
+spare` can be more than a stack can lose. A stack that's declared smaller than its need still fails,
+even if it has its share. If a share would be below a depth that was reached, there's no report. The
+error says how much the stacks need in all, and the exit code is 2.
+
 ## What's proved
 These hold for any firmware, seed and length of run. They start from the assembled firmware, and end
 at the numbers that the report is written from.
 
 - **A suggested size is never below a depth that was reached.** RAM keeps the deepest that each
-  stack pointer has been, apart from the gauge, and the worst case is at least that. The suggested
-  size is the worst case, or the bound if there's one, plus the margin that was asked for, rounded up
-  to a word.
+  stack pointer has been, apart from the gauge, and the worst case is at least that. Without
+  `--ram`, the suggested size is the need plus the margin that was asked for, rounded up to a word.
+  With it, the rule is checked on every run, and the shares are refused just when one would break it.
+- **The sizes that `--ram` suggests add up to exactly BYTES.** Each is a whole number of words, and
+  less than a word from its exact share. Those that were rounded up would have lost most by rounding
+  down, or as much and come earlier. That no share is below its need when BYTES covers all of the
+  needs is only tested.
 - **A worst case is possible.** It's made of recorded peaks that belong on that stack, and they add
   up to its total. Each handler in it outranks all that are beneath it, and none of those masks it.
 - **No possible nest of the recorded peaks is deeper.** That each peak has exactly the bytes that
@@ -108,8 +130,9 @@ at the numbers that the report is written from.
 - **A listed path's frames add up to its bytes.** That they're the frames that a run would give is
   only tested.
 - **With `--all-paths`, firmware never passes unless every stack has a bound, and room for it.**
-- **Firmware passes just when every stack has its suggested size, and a bound if that was asked for,
-  every task and handler ran, and every handler finished a turn.** Otherwise the exit code isn't 0.
+- **Firmware passes just when every stack has its suggested size and its need, and a bound if that
+  was asked for, every task and handler ran, and every handler finished a turn.** Otherwise the exit
+  code isn't 0.
 - **An instruction is listed as skipped by a task or handler that ran just when that one never ran
   it,** and it's in that one's code or in a function that it called. Which routine an instruction is
   in is only tested, as is writing the list as ranges of lines.
@@ -134,7 +157,7 @@ generated firmware, which has every instruction, loops, recursion, calls through
 to 16 tasks and 16 handlers. Those runs are short, at most 1,000 cycles. Smaller firmware, in which
 anything can halt or get stuck, is also stopped at each of its first 40 cycles. The comparison covers:
 - the assembler, the controller, RAM, and every peak and its frames
-- every word of the printed report, with different margins and fills, and the exit code
+- every word of the printed report, with different margins, amounts of RAM and fills, and the exit code
 - each kind of crash, with its line and its message
 
 A plain search follows every path with all of its frames, and looks for obstacles in its own way. On
