@@ -100,46 +100,47 @@ even if it has its share. If a share would be below a depth that was reached, th
 error says how much the stacks need in all, and the exit code is 2.
 
 ## What's proved
-These hold for any firmware, seed and length of run. They start from the assembled firmware, and end
-at the numbers that the report is written from.
+These hold for any firmware, seed and length of run. A *peak* is the most stack that one task or
+handler used with one mask, and a *nest* is peaks stacked on one another.
 
-- **A suggested size is never below a depth that was reached.** RAM keeps the deepest that each
-  stack pointer has been, apart from the gauge, and the worst case is at least that. Without
-  `--ram`, the suggested size is the need plus the margin that was asked for, rounded up to a word.
-  With it, the rule is checked on every run, and the shares are refused just when one would break it.
+Sizes:
+- **A suggested size is never below a depth that was reached,** and nor is a worst case. With
+  `--ram`, the shares are checked for this on every run, and refused just when one would be too low.
+- **Without `--ram`, a suggested size is the need plus the margin,** rounded up to a word.
 - **The sizes that `--ram` suggests add up to exactly BYTES.** Each is a whole number of words, and
-  less than a word from its exact share. Those that were rounded up would have lost most by rounding
-  down, or as much and come earlier. That no share is below its need when BYTES covers all of the
-  needs is only tested.
-- **A worst case is possible.** It's made of recorded peaks that belong on that stack, and they add
-  up to its total. Each handler in it outranks all that are beneath it, and none of those masks it.
-- **No possible nest of the recorded peaks is deeper.** That each peak has exactly the bytes that
-  its task or handler used with that mask is only tested.
-- **A peak's frames add up to its byte count, and each has its own share:** the bytes from where it
-  was called to where it made the next call. The calls are those that were in progress when the peak
-  was recorded. That the processor tells the gauge the right place and depth for a call is only
-  tested.
-- **The paint's reading names each instruction that the gauge saw go deeper,** and no other. That
-  the gauge has each instruction's depth, and RAM the deepest write, is only tested, as is the cause
-  given.
-- **After a crash, nothing is written to standard output,** and the exit code is 3. Finding the
-  crash and its line is only tested.
-- **A bound is exactly the deepest possible nest of the peaks that were found on paths.** A stack has
-  none just when a task or handler that uses it was found to reach an obstacle. Finding those peaks
-  and obstacles is only tested.
-- **A listed path's frames add up to its bytes.** That they're the frames that a run would give is
-  only tested.
-- **With `--all-paths`, firmware never passes unless every stack has a bound, and room for it.**
-- **Firmware passes just when every stack has its suggested size and its need, and a bound if that
-  was asked for, every task and handler ran, and every handler finished a turn.** Otherwise the exit
-  code isn't 0.
-- **An instruction is listed as skipped by a task or handler that ran just when that one never ran
-  it,** and it's in that one's code or in a function that it called. Which routine an instruction is
-  in is only tested, as is writing the list as ranges of lines.
+  less than a word from its exact share. Leftover words go to the stacks that lost most by rounding
+  down, and then to the earliest. That no share is below its need when BYTES covers all of the needs
+  is only tested.
+- **A worst case is the deepest nest of the run's peaks that priorities and masks allow.** Each
+  handler in it outranks all that are beneath it, and none of those masks it. Timing isn't
+  considered, so the firmware may never produce that nest.
+- **A bound is the deepest such nest of the peaks that were found on paths.** A stack has none just
+  when a task or handler that uses it was found to reach an obstacle. Finding those peaks and
+  obstacles is only tested, so it isn't proved that no run can go past a bound.
 
-Those last two go by each task's and handler's record of the instructions that it ran and the
-functions that it called. That the controller keeps those records correctly is only tested, and so
-are the names listed as never having run, finished or been called.
+The verdict:
+- **Firmware passes just when every stack has its suggested size and its need, every task and handler
+  ran, and every handler finished a turn.** With `--all-paths`, every stack also has to have a bound.
+  Otherwise the exit code isn't 0. Passing with `--ram` doesn't mean that the declared sizes fit in
+  BYTES.
+- **After a crash, nothing is written to standard output,** and the exit code is 3.
+
+The rest of the report:
+- **The frames of a peak or a path add up to its bytes.** A peak's frames are the calls that were in
+  progress when it was recorded, each with the bytes from its own call to the next. That a path has
+  the right frames is only tested.
+- **Each instruction that was recorded going deeper than the paint shows is named,** and no other.
+  The cause that's given is only tested.
+- **An instruction is listed as skipped by a task or handler that ran just when that one never ran
+  it,** and it's in that one's code or in a function that it called.
+
+The proofs cover the working out, and not what comes before or after it. These are only tested:
+- **Reading** the options and the firmware, including which routine and line an instruction is in.
+- **Running and recording:** that the controller does as CONTROLLER.md says and notices each crash,
+  and that it records the right masks, calls, depths, writes and instructions run. The peaks are
+  proved to be large enough to account for the depth reached, but not to be exact.
+- **Writing the report,** including the N in `add N` and `N to spare`, the verdict's words, and the
+  names listed as never having run, finished or been called.
 
 The proofs say nothing about a run that panics, which a bug in the command could cause.
 
