@@ -15,6 +15,11 @@ fn rows(result: CommandResult) -> List<Text> {
   sizes.lines()[1..].map(line => line.words().list().join(" "))
 }
 
+fn refusal(needed: Int) -> CommandResult {
+  stderr = "headroom: --ram is too small: the stacks need {needed} bytes in all\n"
+  CommandResult { exit_code: 2, stderr }
+}
+
 test "the example's stacks share the RAM" with scenarios {
   with_tool(() => {
     result = gauge(pump, each("--ram 512", "--ram 0x200", "--margin 0 --ram 512"))
@@ -56,6 +61,22 @@ test "a share below a depth that was reached is refused, and one that equals it 
 
     expect rows(gauge(pump, "--ram 224"))
       == ["control 128 88 88 156 88 can overflow: add 28", "logger 320 56 132 248 136 184 to spare"]
+  })
+}
+
+test "less RAM than the stacks need in all is refused, and exactly that much isn't" with scenarios {
+  with_tool(() => {
+    mended = pump.utf8_lossy().replace("stack 128", "stack 156")
+    for ram in [300, 400, 224, 220, 4] { expect gauge(mended, "--ram {ram}") == refusal(404) }
+    for ram in [404, 536] {
+      expect gauge(mended, "--all-paths --ram {ram}") == refusal(540)
+    }
+
+    exact = gauge(mended, "--ram 404")
+    expect rows(exact)
+      == ["control 156 88 88 156 156 0 to spare", "logger 320 56 132 248 248 72 to spare"]
+    expect exact == gauge(mended, "") and exact.exit_code == 0
+    expect gauge(mended, "--all-paths --ram 540") == gauge(mended, "--all-paths")
   })
 }
 
