@@ -29,8 +29,8 @@ pub type Estimate {
   pub readonly suggested: Int,
 }
   claim @worst == @nest.sum(peak => peak.bytes)
-  claim @reached <= @worst and @reached <= @suggested
-  claim if @bound is :known(_, bytes) { @worst <= bytes }
+  claim @reached <= @worst <= @suggested
+  claim if @bound is :known(_, bytes) { @worst <= bytes <= @suggested }
 
 pub fn Estimate.need(self) -> Size {
   if @bound is :known(_, bytes) { bytes } else { @worst }
