@@ -1,16 +1,7 @@
 # Notes
 
-## Open questions
-The ticket for `--ram` doesn't say what happens when BYTES is less than the stacks need in all.
-- **Is it right to refuse a share that's below a depth that was reached?** Suggesting it would break
-  rule 1, and raising it would break rule 12 or 13. So for now there are no sizes, as for a bad option.
-- **Should a share that's below its need be refused too?** For now it's suggested, as the ticket says.
-  So `N to spare` can be more than is safe to take away. But a declared size below its need still
-  fails, even if it covers its share. Rule 11 demands that for a bound, and a worst case is treated
-  alike.
-
 ## Rules that must always hold
-1. A suggested size is never below a depth that the stack actually reached.
+1. A suggested size is never below its stack's need, or a depth that it reached, with any options.
 2. Handlers that can't interrupt one another, by priority or by masking, are never stacked together.
 3. No pileup of observed peaks that priorities and masks allow is deeper than the reported worst case.
 4. The frames listed for a peak add up to its exact byte count.
@@ -83,7 +74,5 @@ The ticket for `--ram` doesn't say what happens when BYTES is less than the stac
   left over go one each to those that lost most, and then to the earliest. Needs that are all 0 count
   as equal.
 - BYTES is a multiple of 4 from 4 to 1073741824, in decimal or after `0x`. `--margin 0` may go with it.
-- If any share is below the depth that its stack reached, the exit code is 2 and there's no report.
-  The message names `--ram`, the first such stack, and what the stacks need in all. A crash comes first.
-- `add N` brings a declared size up to its share. If it has its share but not its need, `add N` brings
-  it up to its need.
+- If BYTES is less than the stacks need in all, the exit code is 2 and there's no report. The message
+  names `--ram` and that total. A crash comes first.

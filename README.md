@@ -42,9 +42,9 @@ called. Those don't fail the run, so read them before you shrink a stack.
 
 | Exit code | Meaning |
 |-|-|
-| 0 | Every stack has its suggested size and its need (and a bound, with `--all-paths`), every task ran, and every handler finished a turn |
+| 0 | Every stack has its suggested size (and a bound, with `--all-paths`), every task ran, and every handler finished a turn |
 | 1 | A stack is too small or has no bound, a task or handler never ran, or a handler never finished |
-| 2 | The options or the firmware couldn't be read, or `--ram` gives a stack less than it reached |
+| 2 | The options or the firmware couldn't be read, or `--ram` is less than the stacks need in all |
 | 3 | The firmware crashed |
 | 4 | The report couldn't be written |
 
@@ -94,23 +94,21 @@ margin. BYTES is a multiple of 4 from 4 to 1073741824, and may begin with `0x`. 
 Each share is rounded down to a word. The words left over go one each to the stacks that lost most by
 that, and among equals to the earliest. If every need is 0, they count as equal.
 
-**If BYTES is less than the stacks need in all, some shares are too small to be safe,** and `N to
-spare` can be more than a stack can lose. A stack that's declared smaller than its need still fails,
-even if it has its share. If a share would be below a depth that was reached, there's no report. The
-error says how much the stacks need in all, and the exit code is 2.
+If BYTES is less than the stacks need in all, there's no report. The error gives that total, and the
+exit code is 2. So no share is below its stack's need.
 
 ## What's proved
 These hold for any firmware, seed and length of run. A *peak* is the most stack that one task or
 handler used with one mask, and a *nest* is peaks stacked on one another.
 
 Sizes:
-- **A suggested size is never below a depth that was reached,** and nor is a worst case. With
-  `--ram`, the shares are checked for this on every run, and refused just when one would be too low.
+- **A suggested size is never below its stack's worst case or bound,** with any options. A worst case
+  is never below a depth that was reached.
+- **Sizes are refused for lack of RAM just when BYTES is less than the stacks need in all.**
 - **Without `--ram`, a suggested size is the need plus the margin,** rounded up to a word.
 - **The sizes that `--ram` suggests add up to exactly BYTES.** Each is a whole number of words, and
   less than a word from its exact share. Leftover words go to the stacks that lost most by rounding
-  down, and then to the earliest. That no share is below its need when BYTES covers all of the needs
-  is only tested.
+  down, and then to the earliest.
 - **A worst case is the deepest nest of the run's peaks that priorities and masks allow.** Each
   handler in it outranks all that are beneath it, and none of those masks it. Timing isn't
   considered, so the firmware may never produce that nest.
@@ -147,6 +145,8 @@ The proofs say nothing about a run that panics, which a bug in the command could
 ## What's checked on every run
 The proofs rely on two things that the assembler sees to: there's at least one task, and a handler
 only ends once its calls have returned. If either were false, the command would stop with no sizes.
+
+With `--ram`, they also rely on every need being a whole number of words, and it would stop likewise.
 
 With `--all-paths`, it would also stop if the run's worst case were above a stack's bound. That no
 other run's is, with any seed or length, is only tested.

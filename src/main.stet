@@ -84,9 +84,8 @@ fn crash_message(file: Str, program: Firmware, crash: Crash) -> Text {
   "{file}:{line}: {program.name(crash.context)} crashed: {crash.fault.message}"
 }
 
-fn shortage_message(program: Firmware, shortage: Shortage) -> Text {
-  name = program.stacks[shortage.stack].name
-  "--ram is too small: {name} would get {shortage.share} bytes, but reached {shortage.reached}. The stacks need {shortage.needed} in all"
+fn shortage_message(shortage: Shortage) -> Text {
+  "--ram is too small: the stacks need {shortage.needed} bytes in all"
 }
 
 fn main() -> u8 {
@@ -118,7 +117,7 @@ fn main() -> u8 {
   found = survey.of(program, settings, options.policy(), options.all_paths) catch e {
     return match e {
       Crash(crash) => stop(:crashed, crash_message(file, program, crash))
-      Shortage(shortage) => stop(:bad_input, shortage_message(program, shortage))
+      Shortage(shortage) => stop(:bad_input, shortage_message(shortage))
     }
   }
 

@@ -34,7 +34,7 @@ pub fn of(
     var suggested = needed
     while suggested * 100 < needed * (100 + margin) { suggested += 4 }
     if shared_out is some(each_share) { suggested = each_share[number] }
-    if stack.declared < suggested or stack.declared < needed { small.push(stack.name) }
+    if stack.declared < suggested { small.push(stack.name) }
 
     var numbers = "{stack.declared} {model.painted(number)} {reached} {worst}"
     var comment = advice(stack.declared, reached, worst, needed, suggested)
@@ -110,17 +110,10 @@ fn shares(needed: [Int], ram: Int) -> List<Int> {
   words.map(count => 4 * count)
 }
 
-// Returns the error if some stack's share is less than it reached.
+// Returns the error if there's less RAM than the stacks need in all.
 pub fn shortage(model: Plain, ram: Int, seeks_bounds: Bool) -> Text? {
-  needed = needs(model, seeks_bounds)
-  for stack, share in shares(needed, ram) {
-    (name, reached) = (model.program.stacks[stack].name, model.reached[stack])
-    if share < reached {
-      return "--ram is too small: {name} would get {share} bytes, but reached {reached}. The stacks need {needed.sum()} in all"
-    }
-  }
-
-  none
+  needed = needs(model, seeks_bounds).sum()
+  if ram < needed { "--ram is too small: the stacks need {needed} bytes in all" } else { none }
 }
 
 fn section(heading: Text, lines: List<Text>) -> List<Text> {
@@ -128,12 +121,11 @@ fn section(heading: Text, lines: List<Text>) -> List<Text> {
 }
 
 fn advice(declared: Int, reached: Int, worst: Int, bound: Int, suggested: Int) -> Text {
-  if declared >= suggested and declared >= bound { return "{declared - suggested} to spare" }
+  if declared >= suggested { return "{declared - suggested} to spare" }
   if declared >= bound { return "short of the margin: add {suggested - declared}" }
-  wanted = if declared >= suggested { bound } else { suggested }
-  if declared >= worst { return "may overflow: add {wanted - declared}" }
-  if declared >= reached { return "can overflow: add {wanted - declared}" }
-  "overflowed: add {wanted - declared}"
+  if declared >= worst { return "may overflow: add {suggested - declared}" }
+  if declared >= reached { return "can overflow: add {suggested - declared}" }
+  "overflowed: add {suggested - declared}"
 }
 
 fn contexts(model: Plain) -> List<Context> {

@@ -51,19 +51,6 @@ test "any other amount of RAM is a bad option, and so is a margin with it" with 
   })
 }
 
-test "a share below a depth that was reached is refused, and one that equals it isn't"
-    with scenarios {
-  with_tool(() => {
-    expect gauge(pump, "--ram 220") == CommandResult {
-      exit_code: 2,
-      stderr: "headroom: --ram is too small: control would get 84 bytes, but reached 88. The stacks need 404 in all\n",
-    }
-
-    expect rows(gauge(pump, "--ram 224"))
-      == ["control 128 88 88 156 88 can overflow: add 28", "logger 320 56 132 248 136 184 to spare"]
-  })
-}
-
 test "less RAM than the stacks need in all is refused, and exactly that much isn't" with scenarios {
   with_tool(() => {
     mended = pump.utf8_lossy().replace("stack 128", "stack 156")
@@ -87,24 +74,25 @@ test "a crash is reported, however little RAM there is" with scenarios {
 }
 
 // This reaches 20 bytes and could reach 28, but has a path that needs 60.
-fn with_stack(declared: Int, options: Str) -> (Text, Int) {
+fn with_stack(declared: Int, options: Str) -> CommandResult {
   text = """
     task a priority 1 stack {declared} | reserve 8 | beq r0, 0, out | reserve 32 | release 32
     out: release 8 | ret | interrupt h priority 1 every 99 | ret
     """
-  result = gauge(text.replace("|", "\n"), "--cycles 200 {options}")
-  (rows(result)[0], result.exit_code)
+  gauge(text.replace("|", "\n"), "--cycles 200 {options}")
 }
 
-test "a stack that has its share but not its need still fails" with scenarios {
+test "the RAM has to cover the need, whatever size is declared" with scenarios {
   with_tool(() => {
-    expect with_stack(20, "--ram 24") == ("a 20 20 20 28 24 can overflow: add 4", 1)
-    expect with_stack(24, "--ram 24") == ("a 24 20 20 28 24 can overflow: add 4", 1)
-    expect with_stack(24, "--ram 20") == ("a 24 20 20 28 20 can overflow: add 4", 1)
-    expect with_stack(28, "--ram 24") == ("a 28 20 20 28 24 4 to spare", 0)
-    expect with_stack(32, "--ram 40 --all-paths") == ("a 32 20 20 28 60 40 may overflow: add 8", 1)
-    expect with_stack(40, "--ram 40 --all-paths") == ("a 40 20 20 28 60 40 may overflow: add 20", 1)
-    expect with_stack(60, "--ram 40 --all-paths") == ("a 60 20 20 28 60 40 20 to spare", 0)
+    for declared in [20, 24, 28, 32, 40, 60] {
+      for ram in [20, 24] { expect with_stack(declared, "--ram {ram}") == refusal(28) }
+      for ram in [40, 56] {
+        expect with_stack(declared, "--ram {ram} --all-paths") == refusal(60)
+      }
+
+      expect with_stack(declared, "--ram 28") == with_stack(declared, "")
+      expect with_stack(declared, "--ram 60 --all-paths") == with_stack(declared, "--all-paths")
+    }
   })
 }
 

@@ -77,17 +77,14 @@ fn bound_cells(bound: Bound) -> List<Text> {
 
 fn advice(stack: StackSurvey) -> Text {
   estimate = stack.estimate
-  spare = stack.declared - estimate.suggested
-
-  // A share of the RAM can be below the need, so a stack can have its share and still be too small.
-  missing = if spare < 0 { -spare } else { estimate.need() - stack.declared }
+  missing = estimate.suggested - stack.declared
   match stack.fit() {
     :overflowed => "overflowed: add {missing}"
     :can_overflow => "can overflow: add {missing}"
     :may_overflow => "may overflow: add {missing}"
     :short_of_margin => "short of the margin: add {missing}"
     :fits if estimate.bound is :obstructed => "no bound"
-    :fits => "{spare} to spare"
+    :fits => "{-missing} to spare"
   }
 }
 

@@ -30,9 +30,12 @@ spec fn is_split(sizes: [Int], ram: Int, weights: [Int]) -> Bool {
 }
 
 pub fn shares(ram: Ram, needs: [Size]) -> List<Int> {
-  require not needs.is_empty()
+  require not needs.is_empty(), needs.all(need => need % word_bytes == 0)
 
   claim are_shares(result, ram, needs)
+  claim if needs.sum() <= ram {
+    every at, need in needs { need <= result[at] }
+  }
 
   if needs.all(need => need == 0) { return split(ram, List.filled(needs.size, 1)) }
   split(ram, needs)

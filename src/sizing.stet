@@ -14,8 +14,8 @@ pub type Percent = Int where 0 <= it <= 1000
 // How needs become suggested sizes: each gets a margin, or they share a fixed amount of RAM.
 pub type Policy = margin(Percent) | ram(Ram)
 
-// A stack's share is below the depth that it reached. `needed` is what all of the stacks need.
-pub data Shortage { stack: Size, share: Int, reached: u32, needed: Int }
+// There's less RAM than the stacks need in all, which is `needed`.
+pub data Shortage { needed: Int }
 
 // A bound is the deepest nest of the peaks on all paths, lowest first.
 pub type Bound = not_sought | obstructed | known(nest: List<Peak>, bytes: Size)
@@ -32,7 +32,7 @@ pub type Estimate {
   claim @reached <= @worst <= @suggested
   claim if @bound is :known(_, bytes) { @worst <= bytes <= @suggested }
 
-pub fn Estimate.need(self) -> Size {
+fn Estimate.need(self) -> Size {
   if @bound is :known(_, bytes) { bytes } else { @worst }
 }
 
@@ -85,7 +85,6 @@ fn Estimate.new(nest: [Peak], reached: u32, bound: Bound) -> Estimate {
   Estimate { nest, reached, worst, bound, suggested: needed }
 }
 
-// Fails rather than suggest less than a stack reached.
 fn with_policy(bare: [Estimate], policy: Policy) -> List<Estimate> {
   claim if succeeds { result.size == bare.size and follow(result, policy) }
   claim if succeeds {
@@ -96,24 +95,15 @@ fn with_policy(bare: [Estimate], policy: Policy) -> List<Estimate> {
     }
   }
 
-  // Nothing else is refused.
-  claim if fails {
-    policy is :ram(ram)
-      and last sharing.shares returned sizes
-      and sharing.are_shares(sizes, ram, needs_of(bare))
-      and any stack, estimate in bare { sizes[stack] < estimate.reached }
-  }
+  // Too little RAM is refused, and nothing else is.
+  claim fails == (policy is :ram(ram) and ram < needs_of(bare).sum())
+  claim if fails Shortage(shortage) { shortage.needed == needs_of(bare).sum() }
 
   needs = bare.map(estimate => estimate.need())
   sizes = match policy {
     :margin(margin) => needs.map(need => with_margin(need, margin))
+    :ram(ram) if ram < needs.sum() => fail Shortage { needed: needs.sum() }
     :ram(ram) => sharing.shares(ram, needs)
-  }
-
-  for stack, estimate in bare {
-    if sizes[stack] < estimate.reached {
-      fail Shortage { stack, share: sizes[stack], reached: estimate.reached, needed: needs.sum() }
-    }
   }
 
   List.filled_by(bare.size, stack => Estimate { ..bare[stack], suggested: sizes[stack] })
