@@ -429,3 +429,22 @@ test "a call of a function that isn't listed crashes, with or without the option
   stderr = "headroom: a.fw:3: main crashed: this calls a function that its `to` doesn't list\n"
   expect_result(text, each("", "--all-paths"), CommandResult { exit_code: 3, stderr })
 }
+
+test "a call that contradicts its own `to` is an error, though it never runs" with scenarios {
+  text = """
+    task main priority 1 stack 8
+    mov r0, 0
+    bne r0, 7, done
+    call big to small
+    done: call small
+    ret
+    func small
+    ret
+    func big
+    reserve 400
+    release 400
+    ret
+    """
+  stderr = "headroom: a.fw:4: this call's value isn't one of the functions that its `to` lists\n"
+  expect_result(text, each("--all-paths", ""), CommandResult { exit_code: 2, stderr })
+}
