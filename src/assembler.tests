@@ -1,3 +1,5 @@
+import ./machine { Settings }
+
 const declarations = """
   const eight 8
   data buffer 16
@@ -81,6 +83,37 @@ test "`sp` can be wherever a register is read, and nowhere that one is assigned"
       if operands.contains("OUT") {
         expect problem(body.replace("IN", "r0").replace("OUT", "sp"))
           == "10: expected one of r0 to r7, but found `sp`"
+      }
+    }
+  }
+}
+
+// `f` is at position 0, so the constant `first` is its address.
+const callable = """
+  func f | ret | func g | ret | ret | func h | ret | const first 0x08000000 | data cell 4
+  task main priority 1 stack 64
+  """
+
+fn assembled(body: Str) -> Firmware { assemble("{callable} | {body}".replace("|", "\n")) }
+
+fn crashes(program: Firmware) -> Bool {
+  _ = machine.run(program, Settings { cycles: 9 }) catch _ { return true }
+  false
+}
+
+// The controller says which those are, when it's given the same value in a register.
+test "a call with a `to` and no register is refused just when it could only crash" {
+  listed = each("f", "g", "h", "f g", "h f", "g h g", "f g h")
+  for base in ["f", "g", "h", "first", "cell", "0", "0x08000001", "h - f + first", "-g"] {
+    for offset in ["", "+ 1", "- 1", "+ 3", "+ 0x10000", "+ 0xffffffff"] {
+      is_false = crashes(assembled("mov r1, {base} {offset} | call r1 to {listed} | ret"))
+      for before in ["mov r0, 0 |", "halt |", "ret | func unused |"] {
+        body = "{before} call {base} {offset} to {listed} | ret"
+        if is_false {
+          expect assembled(body) fails SourceError(error) and error.line == 11 + before.count("|")
+        } else {
+          expect not crashes(assembled(body))
+        }
       }
     }
   }
