@@ -49,6 +49,9 @@ also add one register, as in `buffer + r1 - 4`. Arithmetic and comparisons are u
 | `wait`, `wake TASK` | Stops this task until it's woken. One early `wake` is remembered |
 | `halt` | Ends the run |
 
+If a `call` has a `to` and its VALUE uses no register, that has to be one of the functions listed.
+Otherwise it's an error in the firmware, even if nothing reaches the line.
+
 ## Interrupts
 A pending interrupt is taken between instructions, if its priority is above that of every active
 handler, and neither they nor the interrupted task have masked it. The highest priority goes first,

@@ -1,5 +1,6 @@
 // The assembler's second pass, which turns each statement into an instruction.
 import ./firmware { Firmware, Instruction, Op, Pc, Register }
+import ./flow
 import ./lines { Lines }
 import ./outline { Kind, Outline, Routine }
 import ./source { SourceError, Statement }
@@ -82,7 +83,7 @@ fn add_routine(edit program: Firmware, plan: Outline, routine: Routine) {
     var statement = copy line, made = instruction(plan, routine, edit statement)
     made.has_callees = made.op is :call and statement.eat("to")
     if made.has_callees {
-      program.callees[code.size] = function_set(plan, edit statement)
+      program.callees[code.size] = listed_callees(plan, made, edit statement)
     }
 
     statement.end()
@@ -210,6 +211,18 @@ fn line_set(plan: Outline, edit statement: Statement) -> Lines {
     set |= lines.only(handler_line(plan, edit statement))
     if statement.peek() is none { return set }
   }
+}
+
+// A run only checks the promise of a call that it makes, and paths take it on trust. So one that
+// its own line contradicts is refused here.
+fn listed_callees(plan: Outline, call: Instruction, edit statement: Statement) -> Set<Pc> {
+  starts = function_set(plan, edit statement)
+  is_listed = starts.any(start => firmware.code_base + u32(start) == call.value)
+  if not is_listed and not flow.uses_register(call) {
+    fail statement.error("this call's value isn't one of the functions that its `to` lists")
+  }
+
+  starts
 }
 
 // FUNCTION...

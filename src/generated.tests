@@ -213,7 +213,10 @@ fn Writer.risk(edit self) -> Text {
       bytes = 65536 - 4 * @rng.below(30)
       "reserve {bytes} | {@call(0)} | release {bytes}"
     }
-    5 => "call {@pick("r1 f0+1 f1-1 descend+0x10000 f1,to,f0,f2 f2,to,f0,f2")}"
+    5 => match @rng.below(6) {
+      0..=3 => "call {@pick("r1 f0+1 f1-1 descend+0x10000")}"
+      else => "mov r3, {@pick("f1 f2")} | call r3 to f0, f2"
+    }
     6 => "input r2 | and r2, r2, 1 | {@pick("div rem")} r0, r0, r2"
     7 => "{@pick("mask unmask")} {@some_lines()} | {@pick("wait sleep,3")}"
     else => "ret"

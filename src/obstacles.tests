@@ -17,8 +17,8 @@ test obstacles_in {
   "call r0 + f | ret | func f | ret"                     => "2 unknown_target"
   "call 0 | call f + 1 | ret | func f | ret | ret"       => "2 unknown_target, 3 unknown_target"
   "call f + 1 | ret | func f | ret | func g | push 0 | ret" => "6 unbalanced_stack"
-  "call r0 to f | call 0 to f | ret | func f | ret"      => ""
-  "call f to g | ret | func f | pop r0 | ret | func g | ret" => ""
+  "call r0 to f | call f to f | ret | func f | ret"      => ""
+  "call r0 + f to g | ret | func f | pop r0 | ret | func g | ret" => ""
   "call f | ret | func f | call f | ret"                 => "4 recursion"
   "call f | ret | func f | call r0 to f | push 0 | ret"  => "4 recursion, 4 unbalanced_stack"
   "call f | ret | func f depth 1 | call f | ret"         => ""

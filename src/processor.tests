@@ -1,4 +1,5 @@
 import ./assembler
+import ./source { SourceError }
 
 // Runs a task as far as its `halt`, and returns r0. Statements are separated by `|`.
 fn r0_after(body: Str) -> u32 {
@@ -70,9 +71,8 @@ test "a call can go to any function that it lists, and to no other" {
   functions = "func f | mov r0, 1 | ret | func g | mov r0, 2 | ret | func h | ret"
   expect r0_after("mov r1, f | call r1 to f g | halt | {functions}") == 1
   expect r0_after("mov r1, g | call r1 to f, g, f | halt | {functions}") == 2
-  expect r0_after(
-    "mov r1, h | call {each("r1", "h")} to f g | halt | {functions}"
-  ) fails Fault.unlisted_callee
+  expect r0_after("mov r1, h | call r1 to f g | halt | {functions}") fails Fault.unlisted_callee
+  expect r0_after("call h to f g | halt | {functions}") fails SourceError { line: 3, .. }
   expect r0_after("call r1 to f g | halt | {functions}") fails Fault.not_a_function
 }
 
