@@ -120,6 +120,18 @@ test "bad input and crashes print an error and no sizes" with scenarios {
   })
 }
 
+test "a missing or stray comma is an error, and doesn't change a sum" with scenarios {
+  with_tool(() => {
+    start = "task main priority 1 stack 64 | mov r1, 20"
+    expect gauge("{start} | sub r1, r1 - 4 | reserve r1 | release r1 | ret")
+      == CommandResult { exit_code: 2, stderr: "headroom: a.fw:3: expected `,`, but found `-`\n" }
+    expect gauge("{start} | reserve 8, -4 | halt") == CommandResult {
+      exit_code: 2,
+      stderr: "headroom: a.fw:3: expected the end of the line, but found `,`\n",
+    }
+  })
+}
+
 fn number(word: Str?) -> Int { word?.to_int() else panic("the report has a number there") }
 
 fn section_lines(printed: Str, section: Str) -> List<Text> {
