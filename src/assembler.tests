@@ -150,3 +150,78 @@ test "a word of the language is as good a name as any other, unless it's refused
     }
   }
 }
+
+// These are the rows of CONTROLLER.md's table, with a space around each word. `,` is a comma that
+// has to be there, and `?` is one that may be.
+const comma_forms: List<(Text, Text)> = [
+  ("mov", "r1 , - 4 + r2"),
+  ("add sub mul div rem and or xor shl shr", "r1 , r1 , - 4"),
+  ("add sub mul div rem and or xor shl shr", "r1 , r1 , r2 - eight"),
+  ("load loadb store storeb", "r1 , [ buffer + r2 - 4 ]"),
+  ("input pop getmask", "r1"),
+  ("jump", "top"),
+  ("beq bne blt bge", "r1 , - 1 , top"),
+  ("push reserve release call setmask sleep", "8 - 4"),
+  ("call", "r1 + 4 to helper ? helper ? helper"),
+  ("call", "helper to helper"),
+  ("mask unmask", "all"),
+  ("mask unmask", "upto 1"),
+  ("mask unmask", "low ? high ? low"),
+  ("raise", "low"),
+  ("wake", "main"),
+  ("ret wait halt", ""),
+]
+
+// Tries no comma, one and two in each gap of a line, and at its ends. The line is number 11, and
+// the one before it needs its label.
+fn expect_commas(form: Str) {
+  var words = List<Text>(), gaps: List<Text> = [""]
+  for word in form.words() {
+    if word is "," | "?" {
+      gaps[words.size] = word
+    } else {
+      words.push(word)
+      gaps.push("")
+    }
+  }
+
+  right = gaps.map(gap => if gap == "," { 1 } else { 0 })
+  expected = assemble(with_commas(words, right))
+  for at, gap in gaps {
+    for count in 0..=2 {
+      var counts = copy right
+      counts[at] = count
+      text = with_commas(words, counts)
+      if count == right[at] or (gap == "?" and count == 1) {
+        expect assemble(text) == expected
+      } else {
+        expect assemble(text) fails SourceError { line: 11, .. }
+      }
+    }
+  }
+}
+
+fn with_commas(words: [Text], counts: [Int]) -> Text {
+  var line = ",".repeat(counts[0])
+  for at, word in words { line.add(" {word}{",".repeat(counts[at + 1])}") }
+  label = if words.has(":") { "" } else { "top: " }
+  "{declarations}\n{label}jump top\n{line}\nret"
+}
+
+test "an instruction has one comma wherever the table shows one, and no others" {
+  for (names, operands) in comma_forms {
+    for name in names.words() { expect_commas("{each("", "top :")} {name} {operands}") }
+  }
+}
+
+test "a line with no instruction has no comma" { expect_commas(each("", "top :")) }
+
+test "in a declaration, a comma is as good as a space" {
+  text = """
+    ~interrupt_stack~64~ | const~n~4 | data~d~8 | ~task~t~priority~1~stack~8~ | ret
+    func~f~depth~2 | ret | interrupt~h~priority~1~every~5~..~9~first~3 | ret
+    """
+  source_text = text.replace("|", "\n")
+  expect assemble(source_text.replace("~", each(",", " , ,")))
+    == assemble(source_text.replace("~", " "))
+}
