@@ -49,8 +49,10 @@ also add one register, as in `buffer + r1 - 4`. Arithmetic and comparisons are u
 | `wait`, `wake TASK` | Stops this task until it's woken. One early `wake` is remembered |
 | `halt` | Ends the run |
 
-If a `call` has a `to` and its VALUE uses no register, that has to be one of the functions listed.
-Otherwise it's an error in the firmware, even if nothing reaches the line.
+An instruction has one comma wherever this table shows one, and no others, except that there may be
+one between two names after `mask`, `unmask` or `to`. If a `call` has a `to` and its VALUE uses no
+register, that has to be one of the functions listed. Anything else is an error in the firmware, even
+if nothing reaches the line.
 
 ## Interrupts
 A pending interrupt is taken between instructions, if its priority is above that of every active

@@ -16,7 +16,8 @@
 11. With `--all-paths`, firmware never passes unless every stack has a bound, and room for it.
 12. The sizes that `--ram` suggests add up to exactly BYTES.
 13. Each of those is a whole number of words, and less than a word from its exact share.
-14. Firmware with a call that contradicts its own `to` never gets sizes.
+14. Firmware with a misplaced or missing comma, or a call that contradicts its own `to`, never gets
+    sizes.
 
 ## Other rules
 - Handlers use the interrupted task's stack, unless the firmware declares `interrupt_stack`.
@@ -47,6 +48,8 @@
 - A `mask` that covers no interrupt, such as `mask all` in firmware that has none, masks nothing. So
   it doesn't keep other tasks out.
 - The same firmware and options always give the same report.
+- In a declaration, a comma counts as a space. One in or after a label, one on a line by itself, and
+  two in a row between names are errors.
 - A run that breaks a `depth`, or a `to` through a register, crashes at that `call`, with any options.
   `depth` and `to` aren't reserved words, and a `to` may name a function twice.
 

@@ -116,16 +116,20 @@ fn instruction(plan: Outline, routine: Routine, edit statement: Statement) -> In
     :value => (made.c, made.value) = value(plan, edit statement)
     :register_value => {
       made.a = register(edit statement)
+      statement.keyword(",")
       (made.c, made.value) = value(plan, edit statement)
     }
     :two_registers_value => {
       made.a = register(edit statement)
+      statement.keyword(",")
       made.b = source_register(edit statement)
+      statement.keyword(",")
       (made.c, made.value) = value(plan, edit statement)
     }
     :register_address => {
       is_store = op is :store | :storeb
       made.a = if is_store { source_register(edit statement) } else { register(edit statement) }
+      statement.keyword(",")
       statement.keyword("[")
       (made.c, made.value) = value(plan, edit statement)
       statement.keyword("]")
@@ -133,7 +137,9 @@ fn instruction(plan: Outline, routine: Routine, edit statement: Statement) -> In
     :label => made.target = label(routine, edit statement)
     :register_value_label => {
       made.b = source_register(edit statement)
+      statement.keyword(",")
       (made.c, made.value) = value(plan, edit statement)
+      statement.keyword(",")
       made.target = label(routine, edit statement)
     }
     :line_set => made.value = line_set(plan, edit statement)
@@ -210,6 +216,7 @@ fn line_set(plan: Outline, edit statement: Statement) -> Lines {
   loop {
     set |= lines.only(handler_line(plan, edit statement))
     if statement.peek() is none { return set }
+    _ = statement.eat(",")
   }
 }
 
@@ -234,6 +241,7 @@ fn function_set(plan: Outline, edit statement: Statement) -> Set<Pc> {
       plan.symbols.get(name) else fail statement.error("`{name}` isn't a function")
     starts.add(start)
     if statement.peek() is none { return starts }
+    _ = statement.eat(",")
   }
 }
 

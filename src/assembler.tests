@@ -209,8 +209,9 @@ fn with_commas(words: [Text], counts: [Int]) -> Text {
 }
 
 test "an instruction has one comma wherever the table shows one, and no others" {
+  label = each("", "top :")
   for (names, operands) in comma_forms {
-    for name in names.words() { expect_commas("{each("", "top :")} {name} {operands}") }
+    for name in names.words() { expect_commas("{label} {name} {operands}") }
   }
 }
 

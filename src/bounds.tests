@@ -448,3 +448,73 @@ test "a call that contradicts its own `to` is an error, though it never runs" wi
   stderr = "headroom: a.fw:4: this call's value isn't one of the functions that its `to` lists\n"
   expect_result(text, each("--all-paths", ""), CommandResult { exit_code: 2, stderr })
 }
+
+test "the report on commas between names, and a `to` that lists more than its call's value"
+    with scenarios {
+  text = """
+    task main priority 1 stack 64
+    mov r1, 20
+    sub r1, r1, 8 - 4
+    mask a, b
+    call small to small, big
+    unmask a b
+    top: jump top
+    func small
+    ret
+    func big
+    reserve 400
+    release 400
+    ret
+    interrupt a priority 1 every 50
+    ret
+    interrupt b priority 2 every 70
+    ret
+    """
+  report = """
+    Ran 200 cycles with seed 1 and fill 0xa5. Sizes are in bytes.
+
+    stack  declared  painted  reached  worst  bound  suggested
+    main         64       20       20     40    404        404  may overflow: add 340
+
+    WORST CASES
+    main: 40 bytes, a pileup that this run never produced
+          0  task main
+         20  interrupt a (priority 1)
+         20  interrupt b (priority 2)
+
+    PEAKS
+    task main, masking a b: 4 bytes
+          0  main, line 5
+          4  small, line 9
+    task main: 0 bytes
+          0  main, line 2
+    interrupt a (priority 1): 20 bytes
+         20  saved registers
+          0  a, line 14
+    interrupt b (priority 2): 20 bytes
+         20  saved registers
+          0  b, line 16
+
+    BOUNDS
+    main: 404 bytes
+        404  task main, masking a b
+
+    DEEPEST PATHS
+    task main, masking a b: 404 bytes
+          0  main, line 5
+        404  big, line 11
+
+    WHERE PAINT FALLS SHORT
+    main: paint shows 20 bytes
+        +20  the worst case, which never happened
+
+    NOT MEASURED
+    func big was never called
+
+    FAIL: too little stack for main.
+    """
+  expect_result(text, "--cycles 200 --all-paths", CommandResult {
+    exit_code: 1,
+    stdout: "{report}\n",
+  })
+}

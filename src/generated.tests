@@ -218,7 +218,7 @@ fn Writer.risk(edit self) -> Text {
       else => "mov r3, {@pick("f1 f2")} | call r3 to f0, f2"
     }
     6 => "input r2 | and r2, r2, 1 | {@pick("div rem")} r0, r0, r2"
-    7 => "{@pick("mask unmask")} {@some_lines()} | {@pick("wait sleep,3")}"
+    7 => "{@pick("mask unmask")} {@some_lines()} | {if @rng.below(2) == 0 { "wait" } else { "sleep 3" }}"
     else => "ret"
   }
 }

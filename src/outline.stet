@@ -45,9 +45,13 @@ pub fn of(text: Str) -> Outline {
   outline
 }
 
-fn Outline.add(edit self, take statement: Statement) {
+fn Outline.add(edit self, take written: Statement) {
   // A label can have any name, even one that would begin a declaration.
-  if statement.is_at_label() { return @add_instruction(statement) }
+  if written.is_at_label() { return @add_instruction(written) }
+
+  // In a declaration, a comma is as good as a space.
+  var statement = written.without_commas()
+  if statement.is_at_label() { fail statement.error("a label can't have a comma") }
 
   if statement.eat("task") {
     @add_task(edit statement)
@@ -64,7 +68,7 @@ fn Outline.add(edit self, take statement: Statement) {
     if @interrupt_stack is not none { fail statement.error("there's already an interrupt stack") }
     @interrupt_stack = stack_size(edit statement)
   } else {
-    return @add_instruction(statement)
+    return @add_instruction(written)
   }
 
   statement.end()

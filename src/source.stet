@@ -2,11 +2,11 @@
 
 pub data SourceError { line: Int?, message: Text }
 
-// The words of one line. `[`, `]`, `+`, `-`, `:` and `..` are words too.
+// The words of one line. `[`, `]`, `+`, `-`, `:`, `,` and `..` are words too.
 pub type Statement { pub readonly line: Int, words: List<Text>, at: Size = 0 }
 
 const name_bytes = ascii_set_where(c => c is 'a'..='z' | 'A'..='Z' | '0'..='9' | '_')
-const separators = ascii_set(" \t,")
+const separators = ascii_set(" \t")
 
 // Leaves out comments and blank lines.
 pub fn statements(text: Str) -> List<Statement> {
@@ -27,7 +27,7 @@ fn split_words(code: Str, line: Int) -> List<Text> {
       code.skip(at, name_bytes)
     } else if code[at..].starts_with("..") {
       at + 2
-    } else if code[at] is '[' | ']' | '+' | '-' | ':' {
+    } else if code[at] is '[' | ']' | '+' | '-' | ':' | ',' {
       at + 1
     } else {
       fail SourceError { line, message: "unexpected character in column {at + 1}" }
@@ -38,6 +38,10 @@ fn split_words(code: Str, line: Int) -> List<Text> {
   }
 
   words
+}
+
+pub fn Statement.without_commas(self) -> Statement {
+  Statement { line: @line, words: @words[@at..].filter(word => word != ",") }
 }
 
 pub fn Statement.error(self, message: Str) -> SourceError { SourceError { line: @line, message } }
@@ -110,7 +114,7 @@ pub fn Statement.end(self) {
 test "a line is split into words, without its comment" {
   found = statements("\n; note\r\ntop: load r0, [sp+0x10] ; why\nevery 5..9")
   expect found.map(statement => statement.line) == [3, 4]
-  expect found[0].words == ["top", ":", "load", "r0", "[", "sp", "+", "0x10", "]"]
+  expect found[0].words == ["top", ":", "load", "r0", ",", "[", "sp", "+", "0x10", "]"]
   expect found[1].words == ["every", "5", "..", "9"]
   expect statements("ok ; é\nmov é") fails SourceError { line: 2, .. }
 }
