@@ -1,3 +1,4 @@
+import random
 import ./assembler
 
 const handlers = "interrupt low priority 1 | ret | interrupt high priority 2 | ret"
@@ -84,4 +85,69 @@ test "a peak can be larger than a word can count" {
     )
   )
   expect of(program).peaks.map(peak => peak.bytes) == [255 * (4 + 300 * 65536)]
+}
+
+const lines_used = 8
+
+// Returns the paths of these routines, in a random order, and of a handler for each line.
+fn shuffled_paths(edit rng: random.Rng, take routines: List<Text>) -> Paths {
+  for line in 0..lines_used { routines.push("interrupt h{line} priority {line + 1} | ret") }
+  rng.shuffle(edit routines)
+  of(assembler.assemble(routines.join("|").replace("|", "\n")))
+}
+
+// Each block ends with a jump, so that they can go in any order.
+fn shuffled_blocks(edit rng: random.Rng, take blocks: List<Text>) -> Text {
+  rng.shuffle(edit blocks)
+  blocks.join("|")
+}
+
+fn either_way(edit rng: random.Rng, one: Str, other: Str) -> Text {
+  if rng.chance(0.5) {
+    "beq r0, 0, {one} | jump {other}"
+  } else {
+    "bne r0, 0, {other} | jump {one}"
+  }
+}
+
+// A line is unmasked on a branch or in a loop, and all of it may be in another loop. Every mask
+// that is followed leaves a peak, so there should be one for each `unmask`, and one for the `mask`.
+test "a mask that includes another goes no further, wherever the blocks are" (seed: u64) {
+  var rng = random.new(seed), blocks: List<Text> = ["top: mask all | jump test0"]
+  for line in 0..lines_used {
+    blocks.push("test{line}: {either_way(edit rng, "on{line}", "test{line + 1}")}")
+    blocks.push("on{line}: unmask h{line} | jump test{line + rng.below(2)}")
+  }
+
+  blocks.push("test{lines_used}: {if rng.chance(0.5) { "jump top" } else { "halt" }}")
+  task = "task main priority 1 stack 0 | jump top | {shuffled_blocks(edit rng, blocks)}"
+  found = shuffled_paths(edit rng, [task])
+  expect found.peaks.count(peak => peak.context is :task(_)) == lines_used + 1
+}
+
+// Returns how many points are kept for a chain of functions that each may mask a line while they
+// call the next. The last calls `leaves` functions that mask nothing.
+fn points_for_chain(seed: u64, leaves: Int) -> Size {
+  var rng = random.new(seed)
+  var routines: List<Text> = ["task main priority 1 stack 0 | call c0 | ret"]
+  for line in 0..lines_used {
+    blocks: List<Text> = [
+      "masked: mask h{line} | call c{line + 1} | unmask h{line} | ret",
+      "plain: call c{line + 1} | ret",
+    ]
+    branch = either_way(edit rng, "masked", "plain")
+    routines.push("func c{line} | {branch} | {shuffled_blocks(edit rng, blocks)}")
+  }
+
+  calls: List<Text> = List.filled_by(leaves, leaf => "call f{leaf} |")
+  routines.push("func c{lines_used} | {calls.join("")} ret")
+  for leaf in 0..leaves { routines.push("func f{leaf} | push r4 | pop r4 | ret") }
+  shuffled_paths(edit rng, routines).points.size
+}
+
+test "a function that leaves masks alone is searched once, whatever its callers mask" (
+  seed: u64,
+  other_seed: u64,
+) {
+  expect points_for_chain(seed, 6) == points_for_chain(other_seed, 1) + 5
 }
