@@ -80,8 +80,18 @@ NO BOUND lists them. The first two fixes are promises, and a run that breaks one
 
 Thousands of functions and branches, with a handful of masks, take under a second. A `depth`
 multiplies its function's share of that: 3,000 functions that all recurse 255 deep took 3 to 15 s,
-and up to 700 MB. Time and memory also grow with the number of masks that can reach one instruction,
-not counting those that include another.
+and up to 700 MB.
+
+Time and memory also grow with the number of masks, whatever order the blocks and functions are in.
+Where branches meet, a mask that includes another goes no further, though a loop is followed again
+for each mask that's new to it. **Anywhere else, such a mask still counts:**
+- A task or handler has a peak for each mask that it can have.
+- A function is searched once for each mask that it's called with, counting only the interrupts that
+  it or its callees can mask or unmask.
+
+So 16 nested calls that each may mask an interrupt give the most masks, 65,536. With 200 functions
+beneath them, that took 0.1 s and 21 MB in one task, 2 s and 140 MB in all 16, and 5 s in a handler.
+When those 200 had critical sections too, it took 2 to 3 s, and up to 500 MB.
 
 ## A fixed amount of RAM
 `--ram BYTES` shares that RAM among all of the stacks in proportion to their needs, in place of a

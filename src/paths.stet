@@ -7,13 +7,20 @@
 //
 // A path is dropped where another has already been with only some of its mask. That one can go
 // everywhere that it could, just as deep, and lets in every handler that it would.
+import graph { Graph }
 import ./firmware { Context, Firmware, Instruction, Pc, word_bytes }
 import ./flow
 import ./gauge { Frame, Peak }
 import ./lines { Lines }
 import ./obstacles { Obstacles }
+import ./ordering
 
-// A way to enter a routine. `calls` is how many calls of it are then in progress. Only direct
+// What's worked out about each instruction beforehand. `changeable` has the lines that can be
+// masked or unmasked from there until its routine returns.
+data Layout { ranks: List<Size>, changeable: List<Lines> }
+
+// A way to enter a routine. `mask` leaves out the lines that neither it nor its callees can change,
+// and the caller puts those back. `calls` is how many calls of it are then in progress. Only direct
 // recursion adds to that, since any other is an obstacle.
 data Entry { start: Pc, mask: Lines, calls: u8 = 1 }
 
@@ -39,10 +46,11 @@ pub type Paths {
 
 pub fn of(program: Firmware) -> Paths {
   var paths = Paths { obstacles: obstacles.of(program) }, summaries = Map<Entry, Summary>()
+  layout = Layout { ranks: ordering.ranks(program.code), changeable: changeable_lines(program) }
   for context in program.contexts() {
     if paths.obstacles.obstructed.has(context) { continue }
     entry = Entry { start: program.entry(context), mask: 0 }
-    paths.summarize(program, Walk(entry, gauge.bytes_on_entry(context)), edit summaries)
+    paths.summarize(program, layout, Walk(entry, gauge.bytes_on_entry(context)), edit summaries)
     paths.choose_peaks(context, program.maskable(context), summaries[entry])
   }
 
@@ -57,6 +65,7 @@ pub fn of(program: Firmware) -> Paths {
 fn Paths.summarize(
   edit self,
   program: Firmware,
+  layout: Layout,
   take outermost: Walk,
   edit summaries: Map<Entry, Summary>,
 ) {
@@ -67,7 +76,7 @@ fn Paths.summarize(
       continue
     }
 
-    needed = walk.resume(program, summaries, @points)
+    needed = walk.resume(program, layout, summaries, @points)
     if needed.is_empty() { summaries[walk.entry] = walk.summary(edit @points) }
     for entry in needed { walks.push(Walk(entry, word_bytes)) }
   }
@@ -116,16 +125,16 @@ type Walk {
 }
 
 // A path that has come to an instruction, and hasn't run it yet.
-data Arrival { pc: Pc, mask: Lines, bytes: Size }
+data Arrival { pc: Pc, rank: Size, mask: Lines, bytes: Size }
 
 // In this order, branches meet before any of them goes on, and a mask comes before those that
 // include it. So as many as possible are dropped.
-fn comes_first(a: Arrival, b: Arrival) -> Bool { (a.pc, a.mask) < (b.pc, b.mask) }
+fn comes_first(a: Arrival, b: Arrival) -> Bool { (a.rank, a.mask) < (b.rank, b.mask) }
 
 fn Walk.new(entry: Entry, bytes: Size) -> Walk {
   Walk {
     entry,
-    pending: Heap.of([Arrival { pc: entry.start, mask: entry.mask, bytes }], comes_first),
+    pending: Heap.of([Arrival { pc: entry.start, rank: 0, mask: entry.mask, bytes }], comes_first),
     records: [Point { mask: entry.mask, bytes, pc: entry.start }],
     deepest: Map.of_pairs([(entry.mask, bytes)]),
   }
@@ -136,27 +145,30 @@ fn Walk.new(entry: Entry, bytes: Size) -> Walk {
 fn Walk.resume(
   edit self,
   program: Firmware,
+  layout: Layout,
   summaries: Map<Entry, Summary>,
   points: [Point],
 ) -> List<Entry> {
   while @pending.pop(comes_first) is some(arrival) {
-    Arrival { pc, mask, bytes } = arrival
+    Arrival { pc, mask, bytes, .. } = arrival
     if @followed.get(pc) is some(masks) and masks.any(earlier => (earlier & ~mask) == 0) {
       continue
     }
 
     instruction = program.code[pc]
     if instruction.op is :call {
-      entries = @entries_from(program, pc, mask)
+      entries = @entries_from(program, layout, pc, mask)
       needed = entries.filter(entry => not summaries.has(entry))
       if not needed.is_empty() {
         @pending.push(arrival, comes_first)
         return needed
       }
 
-      for entry in entries { @follow_call(pc, bytes, summaries[entry], points) }
+      for entry in entries {
+        @follow_call(layout, arrival, entry, summaries[entry], points)
+      }
     } else {
-      @follow(instruction, pc, mask, bytes)
+      @follow(layout, instruction, pc, mask, bytes)
     }
 
     @followed.get_or_insert(pc, []).push(mask)
@@ -166,35 +178,63 @@ fn Walk.resume(
 }
 
 // A path ends before a call that would break a function's `depth`.
-fn Walk.entries_from(self, program: Firmware, site: Pc, mask: Lines) -> List<Entry> {
+fn Walk.entries_from(
+  self,
+  program: Firmware,
+  layout: Layout,
+  site: Pc,
+  mask: Lines,
+) -> List<Entry> {
   flow.callees(program, site).filter_map(start => {
-    if start != @entry.start { return Entry { start, mask } }
+    entry = Entry { start, mask: mask & layout.changeable[start] }
+    if start != @entry.start { return entry }
     if @entry.calls < program.code[start].depth {
-      Entry { start, mask, calls: @entry.calls + 1 }
+      Entry { ..entry, calls: @entry.calls + 1 }
     } else {
       none
     }
   })
 }
 
-fn Walk.follow_call(edit self, site: Pc, bytes: Size, callee: Summary, points: [Point]) {
+fn Walk.follow_call(
+  edit self,
+  layout: Layout,
+  caller: Arrival,
+  entry: Entry,
+  callee: Summary,
+  points: [Point],
+) {
+  left_out = caller.mask & ~entry.mask
   for at in callee.first..callee.end {
-    call = Call { site, inner: at }
-    @note(Point { ..points[at], bytes: bytes + points[at].bytes, call })
+    @note(Point {
+      mask: points[at].mask | left_out,
+      bytes: caller.bytes + points[at].bytes,
+      pc: points[at].pc,
+      call: Call { site: caller.pc, inner: at },
+    })
   }
 
   for mask in callee.exits {
-    @pending.push(Arrival { pc: site + 1, mask, bytes }, comes_first)
+    @arrive(layout, caller.pc + 1, mask | left_out, caller.bytes)
   }
 }
 
-fn Walk.follow(edit self, instruction: Instruction, pc: Pc, mask: Lines, bytes: Size) {
+fn Walk.follow(
+  edit self,
+  layout: Layout,
+  instruction: Instruction,
+  pc: Pc,
+  mask: Lines,
+  bytes: Size,
+) {
   after = Point { mask: mask_after(instruction, mask), bytes: bytes + flow.growth(instruction), pc }
   if after.mask != mask or after.bytes > bytes { @note(after) }
   if instruction.op is :ret { @exits.add(mask) }
-  flow.for_each_next(instruction, pc, next => {
-    @pending.push(Arrival { pc: next, mask: after.mask, bytes: after.bytes }, comes_first)
-  })
+  flow.for_each_next(instruction, pc, next => @arrive(layout, next, after.mask, after.bytes))
+}
+
+fn Walk.arrive(edit self, layout: Layout, pc: Pc, mask: Lines, bytes: Size) {
+  @pending.push(Arrival { pc, rank: layout.ranks[pc], mask, bytes }, comes_first)
 }
 
 // A point is noted after all those on the path that led to it. So keeping the first of equals gives
@@ -226,4 +266,19 @@ fn mask_after(instruction: Instruction, mask: Lines) -> Lines {
     }
     else => mask
   }
+}
+
+fn changeable_lines(program: Firmware) -> List<Lines> {
+  leads_to = Graph.filled_by(program.code.size, (edges, pc) => {
+    flow.for_each_next(program.code[pc], pc, next => edges.add(next))
+    if program.code[pc].op is :call {
+      for start in flow.callees(program, pc) { edges.add(start) }
+    }
+  })
+
+  changed = program.code.map(instruction => {
+    u64(mask_after(instruction, 0) | ~mask_after(instruction, Lines.max_value()))
+  })
+
+  leads_to.gather_bits(leads_to.strongly_connected_components(), changed).map(bits => u16(bits))
 }

@@ -51,6 +51,14 @@ awk 'BEGIN {
   for (n = 1; n <= 20000; n++) print "func f" n "\nsetmask " n % 8 "\nret"
 }' | expect_bound 8
 
+# The most loops inside one another, which unmask the lines one at a time.
+awk 'BEGIN {
+  print "func f0\nmask all"
+  for (n = 0; n < 32000; n++) print "top" n ": unmask h" n % 16
+  for (n = 31999; n >= 0; n--) print "beq r0, 0, top" n
+  print "ret"
+}' | expect_bound 4
+
 # The largest bound.
 awk 'BEGIN {
   print "func f0 depth 255"
