@@ -1,4 +1,6 @@
+import ./assembler
 import ./firmware { Instruction, Stack }
+import ./machine { Settings }
 
 fn new_gauge() -> Gauge {
   stack = Stack { name: "main", declared: 0 }
@@ -55,4 +57,16 @@ test "peaks with the same calls share them" {
   }
 
   expect gauge.listing(0) == [(1, 0), (5, 16)] and gauge.links.size == 1
+}
+
+test "a recursion that goes deeper each time, by either of two calls, keeps few of them" {
+  text = """
+    task main priority 1 stack 1024
+    again: mov r0, r1 | call walk | add r1, r1, 1 | blt r1, 256, again | ret
+    func walk | beq r0, 0, done | sub r0, r0, 1 | input r2 | blt r2, 0x80000000, left
+    call walk | ret | left: call walk | done: ret
+    """
+  gauge = machine.run(assembler.assemble(text.replace("|", "\n")), Settings {}).board.gauge
+  expect gauge.peaks.map(peak => peak.bytes) == [1024] and gauge.listing(0).size == 257
+  expect gauge.links.size <= 4 * 256
 }
