@@ -1,3 +1,4 @@
+import random
 import ./assembler
 import ./firmware { Instruction, Stack }
 import ./machine { Settings }
@@ -69,4 +70,34 @@ test "a recursion that goes deeper each time, by either of two calls, keeps few 
   gauge = machine.run(assembler.assemble(text.replace("|", "\n")), Settings {}).board.gauge
   expect gauge.peaks.map(peak => peak.bytes) == [1024] and gauge.listing(0).size == 257
   expect gauge.links.size <= 4 * 256
+}
+
+// Three tasks take turns to return from some calls and make others, which tend to go deeper. Any of
+// them can be left in a call while the others run, and they change their masks.
+test "memory is bounded by the peaks, whose frames stay right, as calls come and go" (seed: u64) {
+  var rng = random.new(seed), gauge = new_gauge()
+  var trails = List.filled_by(3, number => gauge.track(:task(number), 0))
+  var sites = List.filled(3, List<Pc>()), highest = Map<(Context, Lines), List<Pc>>()
+  for round in 0..300 {
+    number = rng.below(3)
+    edit trail = trails[number]
+    edit own = sites[number]
+    for _ in 0..rng.between(0, own.size) { expect trail.pop_call().site == own.pop() }
+    gauge.change_mask(edit trail, u16(rng.below(2)), 9, u32(4 * own.size))
+    goal = round / 3 + rng.below(4)
+    while own.size < goal {
+      own.push(rng.below(3))
+      gauge.call(edit trail, own[own.size - 1], 9, u32(4 * own.size - 4))
+    }
+
+    edit most = highest.get_or_insert((trail.context, trail.mask), [])
+    if own.size > most.size { most = copy own }
+
+    // A call takes at least 4 bytes.
+    expect gauge.links.size <= gauge.peaks.sum(peak => 1 + 3 * (peak.bytes / 4))
+    for peak in gauge.peaks {
+      expect gauge.frames(peak).filter_map(frame => frame.pc)[..peak.bytes / 4]
+        == (highest.get((peak.context, peak.mask)) else [])
+    }
+  }
 }
