@@ -18,6 +18,8 @@
 13. Each of those is a whole number of words, and less than a word from its exact share.
 14. Firmware with a misplaced or missing comma, or a call that contradicts its own `to`, never gets
     sizes.
+15. A run's memory depends on the firmware and the peaks that it keeps, and not on how many calls have
+    come and gone.
 
 ## Other rules
 - Handlers use the interrupted task's stack, unless the firmware declares `interrupt_stack`.

@@ -50,6 +50,8 @@ called. Those don't fail the run, so read them before you shrink a stack.
 
 Busy firmware runs at 100 to 250 million cycles a second. Combining the peaks is instant, unless
 there are tens of thousands of different masks: the most that the controller allows takes about 20 s.
+A run's memory depends on the firmware and its peaks, and not on how many calls have come and gone. A
+recursion that deepens until it fills 64 KiB takes 7 MB.
 
 ## Paths that didn't run
 `--all-paths` also works out a `bound` for each stack from the code, and suggests that plus the
@@ -175,6 +177,8 @@ A plain search follows every path with all of its frames, and looks for obstacle
 small generated firmware, with up to 3 handlers and 3 functions and depths up to 3, it checks each
 obstacle, each peak's frames and the whole report with `--all-paths`. Runs of that firmware, of up to
 20,000 cycles, are checked against its bounds.
+
+That memory is bounded by the peaks is tested on random calls and returns, by counting those stored.
 
 The assembler's errors, the options and the report's spacing are tested by examples. Scripts run the
 built command for a billion cycles, and on firmware at the controller's limits.

@@ -15,7 +15,8 @@ pub data Peak { context: Context, mask: Lines, bytes: Size, pc: Pc, call: LinkId
 pub data Frame { pc: Pc?, bytes: Size }
 
 // A call that was in progress at some peak. Each chain of calls is stored once, so recording a peak
-// costs no more than the calls that were made since the last.
+// costs no more than the calls that were made since the last. Now and then, those that no peak has
+// any more are swept away, and the rest get new ids.
 pub type LinkId = index of Gauge.links
 data Link { caller: LinkId?, site: Pc, bytes_before: u32 }
 
@@ -23,6 +24,8 @@ pub type Gauge {
   pub readonly peaks: List<Peak> = [],
   links: List<Link> = [],
   link_ids: Map<Link, LinkId> = Map(),
+  sweeps: Size = 0,
+  links_kept: Size = 0,  // How many the last sweep left.
   code_size: Size,
   // A row for each stack, which has each instruction's deepest depth, or `not_run`.
   deepest: List<i32>,
@@ -30,7 +33,7 @@ pub type Gauge {
   claim every at, link in @links { comes_before(link.caller, at) }
   claim every peak in @peaks { comes_before(peak.call, @links.size) }
   claim every link, id in @link_ids { Int(id) < @links.size and @links[id] == link }
-  claim every method { (old @links).is_prefix_of(@links) }
+  claim every method { @extends(old self) }
   claim every pub method { @follows(old self) }
 
 const not_run: i32 = -1
@@ -45,6 +48,7 @@ pub type Trail {
   pub readonly mask: Lines = 0,
   pub readonly base: u32 = 0,  // The depth at which it started.
   calls: List<Call> = [],
+  sweeps: Size = 0,         // The calls' links only count while the gauge has had this many.
   pub readonly peak: Size,  // The position of the peak for the current mask.
   peak_by_mask: Map<Lines, Size>,
 }
@@ -142,6 +146,13 @@ fn Gauge.record_peak(edit self, edit trail: Trail, pc: Pc, depth: u32) {
   claim @peaks_now(trail, pc, depth)
   claim @peaks.size == old @peaks.size and @keeps_other_peaks(old self, trail)
 
+  // Waiting this long means that the links added since the last sweep pay for the next.
+  if @links.size > 2 * @links_kept + @peaks.size { @sweep() }
+  if trail.sweeps < @sweeps {
+    for edit call in trail.calls { call.link = none }
+    trail.sweeps = @sweeps
+  }
+
   var linked = trail.calls.size
   while linked > 0 and trail.calls[linked - 1].link is none { linked -= 1 }
 
@@ -170,6 +181,7 @@ fn Gauge.id_of(edit self, link: Link) -> LinkId {
   proved require comes_before(link.caller, @links.size)
 
   claim Int(result) < @links.size and @links[result] == link and @peaks == old @peaks
+  claim @sweeps == old @sweeps
 
   if @link_ids.get(link) is some(id) { return id }
   @links.push(link)
@@ -177,6 +189,62 @@ fn Gauge.id_of(edit self, link: Link) -> LinkId {
   @link_ids[link] = id
   id
 }
+
+// Drops the links that aren't behind any peak.
+fn Gauge.sweep(edit self) {
+  claim @sweeps > old @sweeps and @peaks.size == old @peaks.size
+  claim every at in 0..@peaks.size { @keeps_peak(old self, at) }
+
+  earlier = replace(edit @links, [])
+  is_used = used_links(earlier, @peaks)
+  @link_ids.clear()
+  var new_ids = List<LinkId?>()
+  for at, link in earlier {
+    invariant new_ids.size == at and are_copies(earlier, is_used, @links, new_ids)
+    invariant every place, kept in @links { comes_before(kept.caller, place) }
+    invariant every kept, id in @link_ids { Int(id) < @links.size and @links[id] == kept }
+
+    if is_used[at] {
+      moved = Link { ..link, caller: new_id(new_ids, link.caller) }
+      @links.push(moved)
+      id = LinkId.at(@links, @links.size - 1)
+      @link_ids[moved] = id
+      new_ids.push(id)
+    } else {
+      new_ids.push(none)
+    }
+  }
+
+  @peaks = @peaks.map(peak => Peak { ..peak, call: new_id(new_ids, peak.call) })
+  prove every at, peak in old @peaks {
+    stored_openings(@links, @peaks[at].call) == stored_openings(earlier, peak.call)
+  } by {
+    copies_give_same_calls(earlier, is_used, @links, new_ids, peak.call, @peaks[at].call)
+  }
+
+  @sweeps += 1
+  @links_kept = @links.size
+}
+
+fn used_links(links: [Link], peaks: [Peak]) -> List<Bool> {
+  proved require every at, link in links { comes_before(link.caller, at) }
+
+  claim result.size == links.size and has_callers(links, result)
+  claim every peak in peaks { is_marked(result, peak.call) }
+
+  var is_used = List.filled(links.size, false)
+  for peak in peaks {
+    if peak.call is some(id) { is_used[Int(id)] = true }
+  }
+
+  for at, link in reverse links {
+    if is_used[at] and link.caller is some(id) { is_used[Int(id)] = true }
+  }
+
+  is_used
+}
+
+fn new_id(new_ids: [LinkId?], call: LinkId?) -> LinkId? { new_ids[Int(try call)] }
 
 // Returns the frames behind a peak, outermost first. A function's includes its return address.
 pub fn Gauge.frames(self, peak: Peak) -> List<Frame> {
@@ -224,17 +292,20 @@ spec fn comes_before(call: LinkId?, position: Int) -> Bool {
   if call is some(id) { Int(id) < position } else { true }
 }
 
+// Only a sweep changes the links that have been stored.
+spec fn Gauge.extends(self, earlier: Gauge) -> Bool {
+  earlier.sweeps < @sweeps or (earlier.sweeps == @sweeps and earlier.links.is_prefix_of(@links))
+}
+
 // Whether this can be a later state of a gauge. A peak is only ever replaced by a higher one, and
-// the calls that have been stored never change.
+// until then it keeps its calls.
 pub spec fn Gauge.follows(self, earlier: Gauge) -> Bool {
-  earlier.links.is_prefix_of(@links)
-    and earlier.peaks.size <= @peaks.size
-    and every at, peak in earlier.peaks {
-      @peaks[at] == peak
-        or (@peaks[at].context == peak.context
-          and @peaks[at].mask == peak.mask
-          and @peaks[at].bytes > peak.bytes)
-    }
+  @extends(earlier) and earlier.peaks.size <= @peaks.size and every at, peak in earlier.peaks {
+    @keeps_peak(earlier, at)
+      or (@peaks[at].context == peak.context
+        and @peaks[at].mask == peak.mask
+        and @peaks[at].bytes > peak.bytes)
+  }
 }
 
 // The depth at which the trail would be back at its peak for its current mask.
@@ -246,7 +317,8 @@ pub spec fn Gauge.ceiling(self, trail: Trail) -> Int {
 pub spec fn Gauge.tracks(self, trail: Trail) -> Bool {
   @is_peak_of(trail.peak, trail.context, trail.mask)
     and (every mask, at in trail.peak_by_mask { @is_peak_of(at, trail.context, mask) })
-    and are_linked(@links, trail.calls, trail.base)
+    and trail.sweeps <= @sweeps
+    and (trail.sweeps < @sweeps or are_linked(@links, trail.calls, trail.base))
 }
 
 spec fn Gauge.is_peak_of(self, at: Size, context: Context, mask: Lines) -> Bool {
@@ -308,7 +380,43 @@ spec fn Trail.is_same_as(self, before: Trail) -> Bool {
 }
 
 spec fn Gauge.keeps_other_peaks(self, before: Gauge, trail: Trail) -> Bool {
-  every at, peak in @peaks { at == trail.peak or before.peaks.get(at) == peak }
+  every at in 0..@peaks.size { at == trail.peak or @keeps_peak(before, at) }
+}
+
+// Whether a peak and its calls are as they were, though those may have new ids.
+spec fn Gauge.keeps_peak(self, before: Gauge, at: Int) -> Bool {
+  @peaks.get(at) is some(peak)
+    and before.peaks.get(at) is some(earlier)
+    and peak == Peak { ..earlier, call: peak.call }
+    and @openings(peak) == before.openings(earlier)
+}
+
+spec fn is_marked(is_used: [Bool], call: LinkId?) -> Bool {
+  if call is some(id) { is_used.get(Int(id)) == true } else { true }
+}
+
+spec fn has_callers(links: [Link], is_used: [Bool]) -> Bool {
+  every at, link in links {
+    if is_used.get(at) == true { is_marked(is_used, link.caller) }
+  }
+}
+
+// Whether each used link that has been given a new id is in `kept` there, with its caller's new id.
+spec fn are_copies(links: [Link], is_used: [Bool], kept: [Link], new_ids: [LinkId?]) -> Bool {
+  every at, moved in new_ids {
+    comes_before(moved, kept.size)
+      and if is_used.get(at) == true {
+        moved is some(id)
+          and links.get(at) is some(link)
+          and kept[Int(id)].site == link.site
+          and kept[Int(id)].bytes_before == link.bytes_before
+          and if link.caller is some(caller) {
+            new_ids.get(Int(caller)) is some(renamed) and kept[Int(id)].caller == renamed
+          } else {
+            kept[Int(id)].caller is none
+          }
+      }
+  }
 }
 
 // Whether each routine's frame has the bytes from where it was called to where it made the next
