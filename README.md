@@ -38,6 +38,9 @@ called. Those don't fail the run, so read them before you shrink a stack.
 
 **Lines that all ran may still need more stack in another order or with other values.**
 
+**A handler that gets stuck after its first turn can pass.** It has finished a turn, so the report
+doesn't warn of it, though nothing beneath it runs again.
+
 [CONTROLLER.md](CONTROLLER.md) says how to write firmware.
 
 | Exit code | Meaning |
