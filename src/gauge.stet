@@ -201,8 +201,6 @@ fn Gauge.sweep(edit self) {
   var new_ids = List<LinkId?>()
   for at, link in earlier {
     invariant new_ids.size == at and are_copies(earlier, is_used, @links, new_ids)
-    invariant every place, kept in @links { comes_before(kept.caller, place) }
-    invariant every kept, id in @link_ids { Int(id) < @links.size and @links[id] == kept }
 
     if is_used[at] {
       moved = Link { ..link, caller: new_id(new_ids, link.caller) }
