@@ -51,10 +51,11 @@ doesn't warn of it, though nothing beneath it runs again.
 | 3 | The firmware crashed |
 | 4 | The report couldn't be written |
 
-Busy firmware runs at 100 to 250 million cycles a second. Combining the peaks is instant, unless
-there are tens of thousands of different masks: the most that the controller allows takes about 20 s.
-A run's memory depends on the firmware and its peaks, and not on how many calls have come and gone. A
-recursion that deepens until it fills 64 KiB takes 7 MB.
+Busy firmware runs at 100 to 250 million cycles a second, or 20 to 70 million if it switches tasks or
+masks every few instructions. Combining the peaks is instant, unless there are tens of thousands of
+different masks: the most that the controller allows takes about 20 s. A run's memory depends on the
+firmware and its peaks, and not on how many calls have come and gone. A recursion that deepens until
+it fills 64 KiB takes 7 MB.
 
 ## Paths that didn't run
 `--all-paths` also works out a `bound` for each stack from the code, and suggests that plus the
@@ -87,16 +88,17 @@ Thousands of functions and branches, with a handful of masks, take under a secon
 multiplies its function's share of that: 3,000 functions that all recurse 255 deep took 3 to 15 s,
 and up to 700 MB.
 
-Time and memory also grow with the number of masks, whatever order the blocks and functions are in.
-Where branches meet, a mask that includes another goes no further, though a loop is followed again
-for each mask that's new to it. **Anywhere else, such a mask still counts:**
+Time and memory also grow with the number of masks. Where branches meet, in whatever order they're
+written, a mask that includes another goes no further, though a loop is followed again for each mask
+that's new to it. **Anywhere else, such a mask still counts:**
 - A task or handler has a peak for each mask that it can have.
 - A function is searched once for each mask that it's called with, counting only the interrupts that
   it or its callees can mask or unmask.
 
 So 16 nested calls that each may mask an interrupt give the most masks, 65,536. With 200 functions
 beneath them, that took 0.1 s and 21 MB in one task, 2 s and 140 MB in all 16, and 5 s in a handler.
-When those 200 had critical sections too, it took 2 to 3 s, and up to 500 MB.
+When those 200 had critical sections too, it took 2 to 3 s and up to 500 MB, and more of them would
+take more.
 
 ## A fixed amount of RAM
 `--ram BYTES` shares that RAM among all of the stacks in proportion to their needs, in place of a
