@@ -1,4 +1,5 @@
 import ./machine { Settings }
+import ./shorthand
 
 const declarations = """
   const eight 8
@@ -94,7 +95,7 @@ const callable = """
   task main priority 1 stack 64
   """
 
-fn assembled(body: Str) -> Firmware { assemble("{callable} | {body}".replace("|", "\n")) }
+fn assembled(body: Str) -> Firmware { shorthand.assemble("{callable} | {body}") }
 
 fn crashes(program: Firmware) -> Bool {
   _ = machine.run(program, Settings { cycles: 9 }) catch _ { return true }
@@ -222,7 +223,6 @@ test "in a declaration, a comma is as good as a space" {
     ~interrupt_stack~64~ | const~n~4 | data~d~8 | ~task~t~priority~1~stack~8~ | ret
     func~f~depth~2 | ret | interrupt~h~priority~1~every~5~..~9~first~3 | ret
     """
-  source_text = text.replace("|", "\n")
-  expect assemble(source_text.replace("~", each(",", " , ,")))
-    == assemble(source_text.replace("~", " "))
+  expect shorthand.assemble(text.replace("~", each(",", " , ,")))
+    == shorthand.assemble(text.replace("~", " "))
 }

@@ -1,7 +1,7 @@
 import random
-import ./assembler
 import ./firmware { Instruction, Stack }
 import ./machine { Settings }
+import ./shorthand
 
 fn new_gauge() -> Gauge {
   stack = Stack { name: "main", declared: 0 }
@@ -67,7 +67,7 @@ test "a recursion that goes deeper each time, by either of two calls, keeps few 
     func walk | beq r0, 0, done | sub r0, r0, 1 | input r2 | blt r2, 0x80000000, left
     call walk | ret | left: call walk | done: ret
     """
-  gauge = machine.run(assembler.assemble(text.replace("|", "\n")), Settings {}).board.gauge
+  gauge = machine.run(shorthand.assemble(text), Settings {}).board.gauge
   expect gauge.peaks.map(peak => peak.bytes) == [1024] and gauge.listing(0).size == 257
   expect gauge.links.size <= 4 * 256
 }

@@ -1,6 +1,7 @@
 // Writes random firmware. It has busy timers, many changes of mask, loops, recursion, and every
 // instruction and declaration.
 import random { Rng }
+import ./shorthand
 
 type Writer {
   rng: Rng,
@@ -43,7 +44,7 @@ pub fn firmware_text(seed: u64, is_reckless: Bool = false) -> Text {
   writer.text
 }
 
-fn Writer.say(edit self, statements: Str) { @text.add("{statements.replace(" | ", "\n")}\n") }
+fn Writer.say(edit self, statements: Str) { @text.add("{shorthand.expand(statements)}\n") }
 
 fn Writer.pick(edit self, choices: Str) -> Text {
   words = choices.words().list()

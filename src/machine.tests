@@ -1,11 +1,9 @@
-import ./assembler
+import ./shorthand
 
-// Statements are separated by `|`. `call note` appends the digit in r0 to the number at `log`.
+// `call note` appends the digit in r0 to the number at `log`.
 fn run_text(text: Str) -> Run {
   note = "func note | load r1, [log] | mul r1, r1, 10 | add r1, r1, r0 | store r1, [log] | ret"
-  run(assembler.assemble("data log 4 | {text} | {note}".replace("|", "\n")), Settings {
-    cycles: 1000,
-  })
+  run(shorthand.assemble("data log 4 | {text} | {note}"), Settings { cycles: 1000 })
 }
 
 fn log_of(text: Str) -> u32 { run_text(text).board.memory.load(0xfffc) }

@@ -5,6 +5,7 @@ import ./generated
 import ./memory { Fault }
 import ./plain { Plain }
 import ./plain_report { PeakKey }
+import ./shorthand
 import ./winding
 
 const pump: [u8] = embed "../examples/pump.fw"
@@ -13,9 +14,8 @@ const pump_bounds: [u8] = embed "../examples/pump-all-paths.txt"
 
 pub fn with_tool(scene: fn()) { scenarios.run(main, autostart: false, scene) }
 
-// Statements are separated by `|`.
 fn gauge(text: Str, options: Str = "") -> CommandResult {
-  write_file("a.fw", text.replace("|", "\n"))
+  write_file("a.fw", shorthand.expand(text))
   run_command("a.fw {options}")
 }
 

@@ -2,12 +2,13 @@
 import ./assembler
 import ./gauge { Peak }
 import ./generated
-import ./machine { Settings }
 import ./listing
+import ./machine { Settings }
 import ./paint
 import ./paths
 import ./plain { PlainFrame }
 import ./plain_paths
+import ./shorthand
 import ./sizing
 import ./winding
 
@@ -118,15 +119,13 @@ test "the worst case of one run is reached by another with unluckier timing" {
 }
 
 fn pileup(low: Int, high: Int) -> sizing.Estimate {
-  program = assembler.assemble(
-    """
-      task main priority 1 stack 0
-      reserve 16 | mask high | reserve 40 | release 40 | unmask high | release 16 | ret
-      interrupt low priority 1 every 1000 first {low}
-      reserve 16 | release 16 | ret
-      interrupt high priority 2 every 1000 first {high}
-      reserve 36 | release 36 | ret
-      """.replace("|", "\n")
-  )
+  program = shorthand.assemble("""
+    task main priority 1 stack 0
+    reserve 16 | mask high | reserve 40 | release 40 | unmask high | release 16 | ret
+    interrupt low priority 1 every 1000 first {low}
+    reserve 16 | release 16 | ret
+    interrupt high priority 2 every 1000 first {high}
+    reserve 36 | release 36 | ret
+    """)
   sizing.estimates(program, machine.run(program, Settings { cycles: 99 }).board, :margin(0))[0]
 }

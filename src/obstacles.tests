@@ -2,11 +2,12 @@ import ./assembler
 import ./generated
 import ./listing
 import ./plain_obstacles
+import ./shorthand
 import ./winding
 
-// Statements are separated by `|`, and the first is on line 2.
+// The first statement is on line 2.
 fn obstacles_in(body: Str) -> Text {
-  program = assembler.assemble("task main priority 1 stack 0 | {body}".replace("|", "\n"))
+  program = shorthand.assemble("task main priority 1 stack 0 | {body}")
   of(program).found.map(obstacle => "{obstacle.line} {obstacle.kind.name}").join(", ")
 }
 
@@ -41,18 +42,14 @@ test obstacles_in {
 }
 
 test "an obstacle is listed once, and obstructs just those that can reach it" {
-  found = of(
-    assembler.assemble(
-      """
-        task a priority 1 stack 0 | call f | call g | ret
-        task b priority 1 stack 0 | ret
-        interrupt clear priority 1 | ret
-        interrupt h priority 1 | call f | ret
-        func f | call g | ret
-        func g | call r0 | ret
-        """.replace("|", "\n")
-    )
-  )
+  found = of(shorthand.assemble("""
+    task a priority 1 stack 0 | call f | call g | ret
+    task b priority 1 stack 0 | ret
+    interrupt clear priority 1 | ret
+    interrupt h priority 1 | call f | ret
+    func f | call g | ret
+    func g | call r0 | ret
+    """))
   expect found.found.map(obstacle => obstacle.line) == [16]
   expect found.obstructed == [:task(0), :handler(1)]
 }

@@ -1,9 +1,9 @@
 import ./assembler
+import ./shorthand
 
-// Lists the instructions of a task by their positions, in order of rank. Statements are separated
-// by `|`.
+// Lists the instructions of a task by their positions, in order of rank.
 fn in_order(body: Str) -> Text {
-  found = ranks(assembler.assemble("task main priority 1 stack 0 | {body}".replace("|", "\n")).code)
+  found = ranks(shorthand.assemble("task main priority 1 stack 0 | {body}").code)
   names: List<Text> = List.filled_by(found.size, rank => "{found.find(rank) else -1}")
   names.join(" ")
 }

@@ -1,9 +1,9 @@
-import ./assembler
 import ./machine { Settings }
+import ./shorthand
 
 // Returns the painted reading, and each blind spot's position, depth and cause.
 fn painted(body: Str, fill: u8 = 0xa5) -> (Int, List<(Int, Int, Cause)>) {
-  program = assembler.assemble("task main priority 1 stack 0 | {body}".replace("|", "\n"))
+  program = shorthand.assemble("task main priority 1 stack 0 | {body}")
   reading = read(program, machine.run(program, Settings { cycles: 99, fill }).board, 0, fill)
   (reading.painted, reading.blind_spots.map(spot => (Int(spot.pc), Int(spot.depth), spot.cause)))
 }

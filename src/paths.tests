@@ -1,12 +1,11 @@
 import random
-import ./assembler
+import ./shorthand
 
 const handlers = "interrupt low priority 1 | ret | interrupt high priority 2 | ret"
 
 // Gives each peak of a task or handler as its mask, and the line and bytes of each frame.
-// Statements are separated by `|`.
 fn peaks_of(text: Str, context: Context) -> Text {
-  program = assembler.assemble(text.replace("|", "\n"))
+  program = shorthand.assemble(text)
   found = of(program)
   own = found.peaks.filter(peak => peak.context == context).sorted_by(peak => peak.mask)
   own
@@ -78,11 +77,8 @@ test "what's obstructed has no peaks" { expect task_peaks("top: push 0 | jump to
 
 test "a peak can be larger than a word can count" {
   frame = "reserve 65536 | ".repeat(300)
-  program = assembler.assemble(
-    "task main priority 1 stack 0 | call f | ret | func f depth 255 | {frame}call f | halt".replace(
-      "|",
-      "\n",
-    )
+  program = shorthand.assemble(
+    "task main priority 1 stack 0 | call f | ret | func f depth 255 | {frame}call f | halt"
   )
   expect of(program).peaks.map(peak => peak.bytes) == [255 * (4 + 300 * 65536)]
 }
@@ -93,7 +89,7 @@ const lines_used = 8
 fn shuffled_paths(edit rng: random.Rng, take routines: List<Text>) -> Paths {
   for line in 0..lines_used { routines.push("interrupt h{line} priority {line + 1} | ret") }
   rng.shuffle(edit routines)
-  of(assembler.assemble(routines.join("|").replace("|", "\n")))
+  of(shorthand.assemble(routines.join("|")))
 }
 
 // Each block ends with a jump, so that they can go in any order.

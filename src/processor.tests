@@ -1,10 +1,9 @@
-import ./assembler
+import ./shorthand
 import ./source { SourceError }
 
-// Runs a task as far as its `halt`, and returns r0. Statements are separated by `|`.
+// Runs a task as far as its `halt`, and returns r0.
 fn r0_after(body: Str) -> u32 {
-  program =
-    assembler.assemble("data cell 8\ntask main priority 1 stack 0\n{body.replace("|", "\n")}")
+  program = shorthand.assemble("data cell 8 | task main priority 1 stack 0 | {body}")
   var board = Board(program, 0xa5, 1), registers = [u32(0); 10]
   var thread = Thread(program, board.gauge.track(:task(0), 0), 0)
   _ = run(program, edit thread, edit registers, edit board, 100_000)

@@ -1,6 +1,7 @@
 // The command with `--ram`.
 import server/scenarios { CommandResult, run_command, write_file }
 import ./main { with_tool }
+import ./shorthand
 
 const pump: [u8] = embed "../examples/pump.fw"
 
@@ -79,7 +80,7 @@ fn with_stack(declared: Int, options: Str) -> CommandResult {
     task a priority 1 stack {declared} | reserve 8 | beq r0, 0, out | reserve 32 | release 32
     out: release 8 | ret | interrupt h priority 1 every 99 | ret
     """
-  gauge(text.replace("|", "\n"), "--cycles 200 {options}")
+  gauge(shorthand.expand(text), "--cycles 200 {options}")
 }
 
 test "the RAM has to cover the need, whatever size is declared" with scenarios {

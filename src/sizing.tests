@@ -1,11 +1,12 @@
 import ./assembler
 import ./machine { Settings }
 import ./paths
+import ./shorthand
 import ./winding
 
-// Returns (reached, worst, the names in the nest) for each stack. Statements are separated by `|`.
+// Returns (reached, worst, the names in the nest) for each stack.
 fn sized(text: Str) -> List<(u32, u32, Text)> {
-  program = assembler.assemble(text.replace("|", "\n"))
+  program = shorthand.assemble(text)
   board = machine.run(program, Settings { cycles: 300 }).board
   estimates(program, board, :margin(0)).map(estimate => {
     names: List<Text> = estimate.nest.map(peak => program.name(peak.context))
@@ -56,7 +57,7 @@ test "a handler that never ran still has its registers saved" {
 
 // Returns each stack's bound and its suggested size, with a margin of 50%.
 fn bounded(text: Str) -> List<(Size?, Int)> {
-  program = assembler.assemble(text.replace("|", "\n"))
+  program = shorthand.assemble(text)
   board = machine.run(program, Settings { cycles: 300 }).board
   estimates(program, board, :margin(50), paths.of(program)).map(estimate => {
     (if estimate.bound is :known(_, bytes) { bytes } else { none }, estimate.suggested)

@@ -1,10 +1,11 @@
 import random
 import ./assembler
 import ./plain
+import ./shorthand
 import ./sizing { Percent }
 
 fn surveyed(text: Str) -> Survey {
-  of(assembler.assemble(text.replace("|", "\n")), Settings { cycles: 200 }, :margin(10))
+  of(shorthand.assemble(text), Settings { cycles: 200 }, :margin(10))
 }
 
 // This reaches 40 bytes, and could reach 60. With its margin, it needs 68.
@@ -27,12 +28,7 @@ fn with_bound(declared: Int, skipped: Str) -> Survey {
     task a priority 1 stack {declared} | reserve 8 | beq r0, 0, out | {skipped} | out: release 8 | ret
     interrupt h priority 1 every 99 | ret
     """
-  of(
-    assembler.assemble(text.replace("|", "\n")),
-    Settings { cycles: 200 },
-    :margin(10),
-    seeks_bounds: true,
-  )
+  of(shorthand.assemble(text), Settings { cycles: 200 }, :margin(10), seeks_bounds: true)
 }
 
 test "a stack with a bound fits once it has that and the margin" {
@@ -107,7 +103,7 @@ fn cut_short(more: Str, cycles: Int) -> Survey {
     interrupt deep priority 1 every 50 | reserve 400 | release 400 | ret
     {more}
     """
-  of(assembler.assemble(text.replace("|", "\n")), Settings { cycles }, :margin(0))
+  of(shorthand.assemble(text), Settings { cycles }, :margin(0))
 }
 
 test "a handler that was entered but got no further never ran" {

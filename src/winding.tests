@@ -1,6 +1,7 @@
 // Writes small random firmware with many paths, which differ in their masks and calls. Most of it
 // has no obstacle, and runs without a crash.
 import random { Rng }
+import ./shorthand
 
 type Writer { rng: Rng, handlers: Int, is_flawed: Bool, text: Text = "", labels: Int = 0 }
 
@@ -27,7 +28,7 @@ pub fn firmware_text(seed: u64) -> Text {
   writer.text
 }
 
-fn Writer.say(edit self, statements: Str) { @text.add("{statements.replace(" | ", "\n")}\n") }
+fn Writer.say(edit self, statements: Str) { @text.add("{shorthand.expand(statements)}\n") }
 
 fn Writer.pick(edit self, choices: [Text]) -> Text { choices[@rng.below(choices.size)] }
 
