@@ -1,13 +1,7 @@
 // Whole reports with `--all-paths`, to the byte, and the errors for broken promises.
 import server/scenarios { CommandResult, run_command, write_file }
+import ./command { error, expect_report, run_on }
 import ./main { with_tool }
-
-fn expect_result(text: Str, options: Str, expected: CommandResult) {
-  with_tool(() => {
-    write_file("a.fw", text)
-    expect run_command("a.fw {options}") == expected
-  })
-}
 
 test "the report on a path that unmasks while it's deep" with scenarios {
   text = """
@@ -68,10 +62,7 @@ test "the report on a path that unmasks while it's deep" with scenarios {
 
     FAIL: too little stack for main.
     """
-  expect_result(text, "--cycles 1000 --all-paths", CommandResult {
-    exit_code: 1,
-    stdout: "{report}\n",
-  })
+  expect_report(text, "--cycles 1000 --all-paths", 1, report)
 }
 
 test "the report on masks that are set in a call, and restored from a register" with scenarios {
@@ -169,10 +160,7 @@ test "the report on masks that are set in a call, and restored from a register" 
 
     FAIL: too little stack for kept, restored.
     """
-  expect_result(text, "--all-paths --cycles 500 --margin 10", CommandResult {
-    exit_code: 1,
-    stdout: "{report}\n",
-  })
+  expect_report(text, "--all-paths --cycles 500 --margin 10", 1, report)
 }
 
 test "the report on a call with a list, and recursion with a depth" with scenarios {
@@ -247,10 +235,7 @@ test "the report on a call with a list, and recursion with a depth" with scenari
 
     PASS: every stack has its suggested size.
     """
-  expect_result(text, "--all-paths --cycles 100", CommandResult {
-    exit_code: 0,
-    stdout: "{report}\n",
-  })
+  expect_report(text, "--all-paths --cycles 100", 0, report)
 }
 
 test "the report on every kind of obstacle" with scenarios {
@@ -329,10 +314,7 @@ test "the report on every kind of obstacle" with scenarios {
 
     FAIL: no bound for main.
     """
-  expect_result(text, "--all-paths --cycles 100", CommandResult {
-    exit_code: 1,
-    stdout: "{report}\n",
-  })
+  expect_report(text, "--all-paths --cycles 100", 1, report)
 }
 
 test "the report on an obstacle in a handler that never ran" with scenarios {
@@ -392,10 +374,7 @@ test "the report on an obstacle in a handler that never ran" with scenarios {
 
     FAIL: too little stack for a; not every task and handler ran; no bound for a, b.
     """
-  expect_result(text, "--all-paths --cycles 100", CommandResult {
-    exit_code: 1,
-    stdout: "{report}\n",
-  })
+  expect_report(text, "--all-paths --cycles 100", 1, report)
 }
 
 test "a call beyond a depth crashes, with or without the option" with scenarios {
@@ -411,8 +390,10 @@ test "a call beyond a depth crashes, with or without the option" with scenarios 
     out:
       ret
     """
-  stderr = "headroom: a.fw:8: main crashed: this call goes beyond its function's `depth`\n"
-  expect_result(text, each("", "--all-paths"), CommandResult { exit_code: 3, stderr })
+  message = "a.fw:8: main crashed: this call goes beyond its function's `depth`"
+  with_tool(() => {
+    expect run_on(text, each("", "--all-paths")) == error(3, message)
+  })
 }
 
 test "a call of a function that isn't listed crashes, with or without the option" with scenarios {
@@ -426,8 +407,10 @@ test "a call of a function that isn't listed crashes, with or without the option
     func other
       ret
     """
-  stderr = "headroom: a.fw:3: main crashed: this calls a function that its `to` doesn't list\n"
-  expect_result(text, each("", "--all-paths"), CommandResult { exit_code: 3, stderr })
+  message = "a.fw:3: main crashed: this calls a function that its `to` doesn't list"
+  with_tool(() => {
+    expect run_on(text, each("", "--all-paths")) == error(3, message)
+  })
 }
 
 test "a call that contradicts its own `to` is an error, though it never runs" with scenarios {
@@ -445,8 +428,10 @@ test "a call that contradicts its own `to` is an error, though it never runs" wi
     release 400
     ret
     """
-  stderr = "headroom: a.fw:4: this call's value isn't one of the functions that its `to` lists\n"
-  expect_result(text, each("--all-paths", ""), CommandResult { exit_code: 2, stderr })
+  message = "a.fw:4: this call's value isn't one of the functions that its `to` lists"
+  with_tool(() => {
+    expect run_on(text, each("--all-paths", "")) == error(2, message)
+  })
 }
 
 test "the report on commas between names, and a `to` that lists more than its call's value"
@@ -513,8 +498,5 @@ test "the report on commas between names, and a `to` that lists more than its ca
 
     FAIL: too little stack for main.
     """
-  expect_result(text, "--cycles 200 --all-paths", CommandResult {
-    exit_code: 1,
-    stdout: "{report}\n",
-  })
+  expect_report(text, "--cycles 200 --all-paths", 1, report)
 }

@@ -1,23 +1,17 @@
 // These tests run the real main on a simulated machine.
 import server/scenarios { CommandResult, run_command, write_file }
 import ./branching
+import ./command { error, pump, run_on, section_lines }
 import ./generated
 import ./memory { Fault }
 import ./plain { Plain }
 import ./plain_report { PeakKey }
-import ./shorthand
 import ./winding
 
-const pump: [u8] = embed "../examples/pump.fw"
 const pump_report: [u8] = embed "../examples/pump.txt"
 const pump_bounds: [u8] = embed "../examples/pump-all-paths.txt"
 
 pub fn with_tool(scene: fn()) { scenarios.run(main, autostart: false, scene) }
-
-fn gauge(text: Str, options: Str = "") -> CommandResult {
-  write_file("a.fw", shorthand.expand(text))
-  run_command("a.fw {options}")
-}
 
 test "the example's whole report" with scenarios {
   with_tool(() => {
@@ -30,7 +24,7 @@ test "the example's whole report" with scenarios {
 test "the size that the example's run suggests is too small for the paths that didn't run"
     with scenarios {
   with_tool(() => {
-    write_file("pump.fw", pump.utf8_lossy().replace("stack 128", "stack 156"))
+    write_file("pump.fw", pump.replace("stack 128", "stack 156"))
     expect run_command("pump.fw").exit_code == 0
     expect run_command("pump.fw --all-paths")
       == CommandResult { exit_code: 1, stdout: pump_bounds.utf8_lossy() }
@@ -39,7 +33,7 @@ test "the size that the example's run suggests is too small for the paths that d
 
 test "a report leaves out its empty sections" with scenarios {
   with_tool(() => {
-    expect gauge("task a priority 1 stack 8 | push 1 | halt") == CommandResult {
+    expect run_on("task a priority 1 stack 8 | push 1 | halt") == CommandResult {
       stdout: """
         Ran 2 cycles with seed 1 and fill 0xa5. Sizes are in bytes.
 
@@ -65,14 +59,14 @@ test "each way to fail is explained" with scenarios {
   with_tool(() => {
     text = "task a priority 1 stack 8 | push 0 | push 0 | halt"
     for (result, words) in [
-      (gauge(text, "--margin 50"), "short of the margin: add 4"),
-      (gauge(text.replace("stack 8", "stack 4")), "overflowed: add 4"),
-      (gauge("{text} | task b priority 1 stack 0 | ret"), "task b never ran"),
+      (run_on(text, "--margin 50"), "short of the margin: add 4"),
+      (run_on(text.replace("stack 8", "stack 4")), "overflowed: add 4"),
+      (run_on("{text} | task b priority 1 stack 0 | ret"), "task b never ran"),
     ] {
       expect result.exit_code == 1 and result.stdout.contains(words)
     }
 
-    expect gauge(text, "--fill 0").stdout
+    expect run_on(text, "--fill 0").stdout
       .contains("+8  a, line 3: holds the same value as the fill")
   })
 }
@@ -84,8 +78,8 @@ test "`--all-paths` adds a column of bounds, and reasons to fail" with scenarios
       task b priority 1 stack 8 | beq r0, 0, out | call r0 | out: ret
       task c priority 1 stack 4 | push 0 | beq r0, 0, out | call r0 | out: pop r0 | ret
       """
-    expect gauge(text).exit_code == 0
-    result = gauge(text, "--all-paths --margin 10")
+    expect run_on(text).exit_code == 0
+    result = run_on(text, "--all-paths --margin 10")
     expect result.stdout.lines()[2..6].join("\n") == """
       stack  declared  painted  reached  worst  bound  suggested
       a             8        0        0      0     40         44  may overflow: add 36
@@ -101,19 +95,14 @@ test "`--all-paths` adds a column of bounds, and reasons to fail" with scenarios
 
 test "bad input and crashes print an error and no sizes" with scenarios {
   with_tool(() => {
-    expect run_command("x")
-      == CommandResult { exit_code: 2, stderr: "headroom: x: no such file or folder\n" }
-    expect gauge("")
-      == CommandResult { exit_code: 2, stderr: "headroom: a.fw: the firmware has no task\n" }
-    expect gauge("task a priority 1 stack 8 | fly")
-      == CommandResult { exit_code: 2, stderr: "headroom: a.fw:2: there's no instruction `fly`\n" }
-    expect gauge("task a priority 1 stack 8 | call f | ret | func f | call f | ret")
-      == CommandResult {
-        exit_code: 3,
-        stderr: "headroom: a.fw:5: a crashed: the stack grew past 64 KiB\n",
-      }
+    expect run_command("x") == error(2, "x: no such file or folder")
+    expect run_on("") == error(2, "a.fw: the firmware has no task")
+    expect run_on("task a priority 1 stack 8 | fly")
+      == error(2, "a.fw:2: there's no instruction `fly`")
+    expect run_on("task a priority 1 stack 8 | call f | ret | func f | call f | ret")
+      == error(3, "a.fw:5: a crashed: the stack grew past 64 KiB")
 
-    expect gauge(
+    expect run_on(
       "task a priority 1 stack 8 | ret",
       each("--cycles 0", "--fill 256", "--margin -1"),
     ).exit_code == 2
@@ -123,22 +112,14 @@ test "bad input and crashes print an error and no sizes" with scenarios {
 test "a missing or stray comma is an error, and doesn't change a sum" with scenarios {
   with_tool(() => {
     start = "task main priority 1 stack 64 | mov r1, 20"
-    expect gauge("{start} | sub r1, r1 - 4 | reserve r1 | release r1 | ret")
-      == CommandResult { exit_code: 2, stderr: "headroom: a.fw:3: expected `,`, but found `-`\n" }
-    expect gauge("{start} | reserve 8, -4 | halt") == CommandResult {
-      exit_code: 2,
-      stderr: "headroom: a.fw:3: expected the end of the line, but found `,`\n",
-    }
+    expect run_on("{start} | sub r1, r1 - 4 | reserve r1 | release r1 | ret")
+      == error(2, "a.fw:3: expected `,`, but found `-`")
+    expect run_on("{start} | reserve 8, -4 | halt")
+      == error(2, "a.fw:3: expected the end of the line, but found `,`")
   })
 }
 
 fn number(word: Str?) -> Int { word?.to_int() else panic("the report has a number there") }
-
-fn section_lines(printed: Str, section: Str) -> List<Text> {
-  part = printed.split_text("\n\n").first_where(each => each.starts_with(section))
-    else panic("no {section}")
-  part.lines()[1..].map(line => "{line}")
-}
 
 // Returns the number in each heading of a section, and the total of the rows under it.
 fn headings_and_totals(printed: Str, section: Str) -> List<(Int, Int)> {
@@ -161,7 +142,7 @@ test "the printed sizes are the plain controller's, and the printed rows add up"
   program = assembler.assemble(text)
   model = plain.run(text, 500, seed, 0xa5)
   with_tool(() => {
-    printed = gauge(text, "--cycles 500 --seed {seed}").stdout
+    printed = run_on(text, "--cycles 500 --seed {seed}").stdout
     for stack in 0..program.stacks.size {
       columns = printed.lines()[3 + stack].words().list()
       expect number(columns[3]) == model.reached[stack]
@@ -202,14 +183,14 @@ fn expect_plain_report(
   model = plain.run(text, cycles, seed, fill)
   var options = "--cycles {cycles} --seed {seed} --fill {fill} --margin {margin}"
   if ram is some(bytes) { options.add(" --ram {bytes}") }
-  result = gauge(text, if all_paths { "{options} --all-paths" } else { options })
+  result = run_on(text, if all_paths { "{options} --all-paths" } else { options })
   if model.crash_message() is some(message) {
-    expect result == CommandResult { exit_code: 3, stderr: "headroom: a.fw:{message}\n" }
+    expect result == error(3, "a.fw:{message}")
     return
   }
 
   if ram is some(bytes) and plain_report.shortage(model, bytes, all_paths) is some(message) {
-    expect result == CommandResult { exit_code: 2, stderr: "headroom: {message}\n" }
+    expect result == error(2, "{message}")
     return
   }
 
@@ -267,7 +248,7 @@ test "the report with `--ram` is the plain controller's" (seed: u64, all_paths: 
 }
 
 test "the example's report is the plain controller's" with scenarios {
-  with_tool(() => expect_plain_report(pump.utf8_lossy(), 25_000, 1, 0xa5, 10))
+  with_tool(() => expect_plain_report(pump, 25_000, 1, 0xa5, 10))
 }
 
 test "firmware crashes just where the plain controller's does, and then gets no sizes" (seed: u64)
@@ -291,15 +272,15 @@ test "reckless firmware has every kind of crash" {
 test "a suggested size above 64 KiB can be declared" with scenarios {
   with_tool(() => {
     text = "task a priority 1 stack 65536 | reserve 60000 | halt"
-    expect gauge(text, "--margin 20").stdout.contains("72000  short of the margin: add 6464")
-    mended = gauge(text.replace("65536", "72000"), "--margin 20")
+    expect run_on(text, "--margin 20").stdout.contains("72000  short of the margin: add 6464")
+    mended = run_on(text.replace("65536", "72000"), "--margin 20")
     expect mended.stderr == "" and mended.exit_code == 0
   })
 }
 
 test "the stack pointer can be stored" with scenarios {
   with_tool(() => {
-    result = gauge("""
+    result = run_on("""
       data saved 4 | task a priority 1 stack 8
       {each("store", "storeb")} sp, [saved] | halt
       """)
@@ -309,7 +290,7 @@ test "the stack pointer can be stored" with scenarios {
 
 test "a label can be called `data`" with scenarios {
   with_tool(() => {
-    result = gauge("task a priority 1 stack 8 | jump data | data: halt")
+    result = run_on("task a priority 1 stack 8 | jump data | data: halt")
     expect result.stderr == "" and result.exit_code == 0
   })
 }
@@ -320,7 +301,7 @@ test "a run that ends in a handler's first turn fails" with scenarios {
       task main priority 1 stack 40 | top: | jump top
       interrupt h priority 1 every 98 | mov r0, 1 | reserve 400 | release 400 | ret
       """
-    result = gauge(text, "--cycles 100")
+    result = run_on(text, "--cycles 100")
     expect result.exit_code == 1
     expect section_lines(result.stdout, "NOT MEASURED")[0]
       == "interrupt h (priority 1) never finished"
@@ -335,7 +316,7 @@ test "an `unmask` that a task skipped is listed" with scenarios {
       skip: | release 300 | unmask all | sleep 500 | halt
       interrupt h priority 1 every 100 | reserve 300 | release 300 | ret
       """
-    result = gauge(text, "--cycles 1000")
+    result = run_on(text, "--cycles 1000")
     expect result.exit_code == 0
     expect result.stdout.contains("\nNOT MEASURED\ntask main skipped main, line 5\n\nPASS")
   })
@@ -348,7 +329,7 @@ test "a branch that only another task took is listed" with scenarios {
       task b priority 1 stack 204 | mov r0, 1 | call f | ret
       func f | beq r0, 0, out | reserve 200 | release 200 | out: | ret
       """
-    result = gauge(text, "--cycles 100")
+    result = run_on(text, "--cycles 100")
     expect result.exit_code == 0
     expect result.stdout.contains("\nNOT MEASURED\ntask a skipped f, lines 11-12\n\nPASS")
   })

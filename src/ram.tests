@@ -1,14 +1,7 @@
 // The command with `--ram`.
 import server/scenarios { CommandResult, run_command, write_file }
+import ./command { error, expect_report, pump, run_on }
 import ./main { with_tool }
-import ./shorthand
-
-const pump: [u8] = embed "../examples/pump.fw"
-
-fn gauge(text: [u8], options: Str) -> CommandResult {
-  write_file("a.fw", text)
-  run_command("a.fw {options}")
-}
 
 // Returns each stack's row of the table, with single spaces.
 fn rows(result: CommandResult) -> List<Text> {
@@ -17,13 +10,12 @@ fn rows(result: CommandResult) -> List<Text> {
 }
 
 fn refusal(needed: Int) -> CommandResult {
-  stderr = "headroom: --ram is too small: the stacks need {needed} bytes in all\n"
-  CommandResult { exit_code: 2, stderr }
+  error(2, "--ram is too small: the stacks need {needed} bytes in all")
 }
 
 test "the example's stacks share the RAM" with scenarios {
   with_tool(() => {
-    result = gauge(pump, each("--ram 512", "--ram 0x200", "--margin 0 --ram 512"))
+    result = run_on(pump, each("--ram 512", "--ram 0x200", "--margin 0 --ram 512"))
     expect rows(result)
       == ["control 128 88 88 156 196 can overflow: add 68", "logger 320 56 132 248 316 4 to spare"]
     expect result.exit_code == 1
@@ -35,7 +27,7 @@ test "any other amount of RAM is a bad option, and so is a margin with it" with 
     for value in [
       "0", "2", "510", "-4", "+4", "0x", "4k", "4.0", "1073741828", "0x10000000000000000",
     ] {
-      result = gauge(pump, "--ram {value}")
+      result = run_on(pump, "--ram {value}")
       expect result.exit_code == 2 and result.stdout == ""
       expect result.stderr.contains("--ram must be a multiple of 4")
     }
@@ -46,7 +38,7 @@ test "any other amount of RAM is a bad option, and so is a margin with it" with 
       "--ram 512 --margin 10",
       "--margin 10 --ram 512",
     ] {
-      result = gauge(pump, options)
+      result = run_on(pump, options)
       expect result.exit_code == 2 and result.stdout == "" and result.stderr.contains("--ram")
     }
   })
@@ -54,23 +46,23 @@ test "any other amount of RAM is a bad option, and so is a margin with it" with 
 
 test "less RAM than the stacks need in all is refused, and exactly that much isn't" with scenarios {
   with_tool(() => {
-    mended = pump.utf8_lossy().replace("stack 128", "stack 156")
-    for ram in [300, 400, 224, 220, 4] { expect gauge(mended, "--ram {ram}") == refusal(404) }
+    mended = pump.replace("stack 128", "stack 156")
+    for ram in [300, 400, 224, 220, 4] { expect run_on(mended, "--ram {ram}") == refusal(404) }
     for ram in [404, 536] {
-      expect gauge(mended, "--all-paths --ram {ram}") == refusal(540)
+      expect run_on(mended, "--all-paths --ram {ram}") == refusal(540)
     }
 
-    exact = gauge(mended, "--ram 404")
+    exact = run_on(mended, "--ram 404")
     expect rows(exact)
       == ["control 156 88 88 156 156 0 to spare", "logger 320 56 132 248 248 72 to spare"]
-    expect exact == gauge(mended, "") and exact.exit_code == 0
-    expect gauge(mended, "--all-paths --ram 540") == gauge(mended, "--all-paths")
+    expect exact == run_on(mended, "") and exact.exit_code == 0
+    expect run_on(mended, "--all-paths --ram 540") == run_on(mended, "--all-paths")
   })
 }
 
 test "a crash is reported, however little RAM there is" with scenarios {
   with_tool(() => {
-    expect gauge("task a priority 1 stack 8\npush 0\npush 0\nret", "--ram 4").exit_code == 3
+    expect run_on("task a priority 1 stack 8 | push 0 | push 0 | ret", "--ram 4").exit_code == 3
   })
 }
 
@@ -80,7 +72,7 @@ fn with_stack(declared: Int, options: Str) -> CommandResult {
     task a priority 1 stack {declared} | reserve 8 | beq r0, 0, out | reserve 32 | release 32
     out: release 8 | ret | interrupt h priority 1 every 99 | ret
     """
-  gauge(shorthand.expand(text), "--cycles 200 {options}")
+  run_on(text, "--cycles 200 {options}")
 }
 
 test "the RAM has to cover the need, whatever size is declared" with scenarios {
@@ -94,12 +86,6 @@ test "the RAM has to cover the need, whatever size is declared" with scenarios {
       expect with_stack(declared, "--ram 28") == with_stack(declared, "")
       expect with_stack(declared, "--ram 60 --all-paths") == with_stack(declared, "--all-paths")
     }
-  })
-}
-
-fn expect_report(text: [u8], options: Str, exit_code: u8, report: Str) {
-  with_tool(() => {
-    expect gauge(text, options) == CommandResult { exit_code, stdout: report }
   })
 }
 
@@ -156,7 +142,6 @@ test "the example's whole report with its RAM shared" with scenarios {
     func shut_down was never called
 
     FAIL: too little stack for control.
-
     """
   expect_report(pump, "--ram 512", 1, report)
 }
@@ -202,7 +187,6 @@ test "the report on an interrupt stack, and a stack that needs nothing" with sce
           4  tick, line 10
 
     PASS: every stack has its suggested size.
-
     """
   expect_report(text, "--cycles 200 --ram 0x80", 0, report)
 }
@@ -250,7 +234,6 @@ test "the report on stacks that lose the same by rounding" with scenarios {
           8  a, line 12
 
     FAIL: too little stack for b.
-
     """
   expect_report(text, "--cycles 200 --ram 44", 1, report)
 }
@@ -312,7 +295,6 @@ test "the report on shares of a bound and of a worst case" with scenarios {
     func rare was never called
 
     FAIL: too little stack for main; no bound for parse.
-
     """
   expect_report(text, "--cycles 200 --all-paths --ram 100", 1, report)
 }
@@ -344,7 +326,6 @@ test "the report on needs that are all 0" with scenarios {
           0  b, line 4
 
     PASS: every stack has its suggested size.
-
     """
   expect_report(text, "--cycles 200 --ram 12", 0, report)
 }
@@ -382,7 +363,6 @@ test "the report on the most RAM that's allowed" with scenarios {
           8  small, line 7
 
     FAIL: too little stack for big, small.
-
     """
   expect_report(text, "--cycles 200 --ram 1073741824", 1, report)
 }

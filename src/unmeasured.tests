@@ -1,14 +1,6 @@
 // Whole reports, to the byte, for firmware that leaves something unmeasured.
 import server/scenarios { CommandResult, run_command, write_file }
-import ./main { with_tool }
-
-fn expect_report(text: Str, cycles: Int, exit_code: u8, report: Str) {
-  with_tool(() => {
-    write_file("a.fw", text)
-    expect run_command("a.fw --cycles {cycles}")
-      == CommandResult { exit_code, stdout: "{report}\n" }
-  })
-}
+import ./command { expect_report }
 
 test "the report on a handler that's cut short in its first turn" with scenarios {
   text = """
@@ -45,7 +37,7 @@ test "the report on a handler that's cut short in its first turn" with scenarios
 
     FAIL: not every handler finished.
     """
-  expect_report(text, 100, 1, report)
+  expect_report(text, "--cycles 100", 1, report)
 }
 
 test "the report on a skipped `unmask`" with scenarios {
@@ -95,7 +87,7 @@ test "the report on a skipped `unmask`" with scenarios {
 
     PASS: every stack has its suggested size.
     """
-  expect_report(text, 1000, 0, report)
+  expect_report(text, "--cycles 1000", 0, report)
 }
 
 test "the report on a shared function's branch" with scenarios {
@@ -145,7 +137,7 @@ test "the report on a shared function's branch" with scenarios {
 
     PASS: every stack has its suggested size.
     """
-  expect_report(text, 100, 0, report)
+  expect_report(text, "--cycles 100", 0, report)
 }
 
 test "the report on ranges, a call through a register and uncalled functions" with scenarios {
@@ -201,7 +193,7 @@ test "the report on ranges, a call through a register and uncalled functions" wi
 
     PASS: every stack has its suggested size.
     """
-  expect_report(text, 100, 0, report)
+  expect_report(text, "--cycles 100", 0, report)
 }
 
 test "the report on a handler that halts in a function" with scenarios {
@@ -240,7 +232,7 @@ test "the report on a handler that halts in a function" with scenarios {
 
     PASS: every stack has its suggested size.
     """
-  expect_report(text, 100, 0, report)
+  expect_report(text, "--cycles 100", 0, report)
 }
 
 test "the report on all three reasons to fail" with scenarios {
@@ -306,7 +298,7 @@ test "the report on all three reasons to fail" with scenarios {
 
     FAIL: too little stack for main; not every task and handler ran; not every handler finished.
     """
-  expect_report(text, 100, 1, report)
+  expect_report(text, "--cycles 100", 1, report)
 }
 
 test "the report on a handler that's cut short in its second turn" with scenarios {
@@ -344,5 +336,5 @@ test "the report on a handler that's cut short in its second turn" with scenario
 
     PASS: every stack has its suggested size.
     """
-  expect_report(text, 198, 0, report)
+  expect_report(text, "--cycles 198", 0, report)
 }
