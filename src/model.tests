@@ -1,4 +1,5 @@
-// Compares the gauge with the plain controller, on generated firmware.
+// Compares what the modules work out with the plain controller and search, on generated firmware.
+// comparison.tests does that for what the command prints.
 import ./assembler
 import ./gauge { Peak }
 import ./generated

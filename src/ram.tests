@@ -1,5 +1,5 @@
 // The command with `--ram`.
-import server/scenarios { CommandResult, run_command, write_file }
+import server/scenarios { CommandResult }
 import ./command { error, expect_report, pump, run_on }
 import ./main { with_tool }
 

@@ -1,5 +1,5 @@
 // Whole reports, to the byte, for firmware that leaves something unmeasured.
-import server/scenarios { CommandResult, run_command, write_file }
+import server/scenarios
 import ./command { expect_report }
 
 test "the report on a handler that's cut short in its first turn" with scenarios {

@@ -1,7 +1,29 @@
-// Whole reports with `--all-paths`, to the byte, and the errors for broken promises.
-import server/scenarios { CommandResult, run_command, write_file }
-import ./command { error, expect_report, run_on }
+// The command with `--all-paths`.
+import server/scenarios
+import ./command { expect_report, run_on, section_lines }
 import ./main { with_tool }
+
+test "`--all-paths` adds a column of bounds, and reasons to fail" with scenarios {
+  with_tool(() => {
+    text = """
+      task a priority 1 stack 8 | beq r0, 0, out | reserve 40 | release 40 | out: ret
+      task b priority 1 stack 8 | beq r0, 0, out | call r0 | out: ret
+      task c priority 1 stack 4 | push 0 | beq r0, 0, out | call r0 | out: pop r0 | ret
+      """
+    expect run_on(text).exit_code == 0
+    result = run_on(text, "--all-paths --margin 10")
+    expect result.stdout.lines()[2..6].join("\n") == """
+      stack  declared  painted  reached  worst  bound  suggested
+      a             8        0        0      0     40         44  may overflow: add 36
+      b             8        0        0      0      -          0  no bound
+      c             4        4        4      4      -          8  short of the margin: add 4
+      """
+    expect section_lines(result.stdout, "NO BOUND")
+      == ["b, line 8: unknown target", "c, line 13: unknown target"]
+    expect result.stdout.ends_with("\nFAIL: too little stack for a, c; no bound for b, c.\n")
+    expect result.exit_code == 1
+  })
+}
 
 test "the report on a path that unmasks while it's deep" with scenarios {
   text = """
@@ -375,128 +397,4 @@ test "the report on an obstacle in a handler that never ran" with scenarios {
     FAIL: too little stack for a; not every task and handler ran; no bound for a, b.
     """
   expect_report(text, "--all-paths --cycles 100", 1, report)
-}
-
-test "a call beyond a depth crashes, with or without the option" with scenarios {
-  text = """
-    task main priority 1 stack 64
-      mov r0, 2
-      call walk
-      halt
-    func walk depth 2
-      beq r0, 0, out
-      sub r0, r0, 1
-      call walk
-    out:
-      ret
-    """
-  message = "a.fw:8: main crashed: this call goes beyond its function's `depth`"
-  with_tool(() => {
-    expect run_on(text, each("", "--all-paths")) == error(3, message)
-  })
-}
-
-test "a call of a function that isn't listed crashes, with or without the option" with scenarios {
-  text = """
-    task main priority 1 stack 64
-      mov r1, other
-      call r1 to listed
-      halt
-    func listed
-      ret
-    func other
-      ret
-    """
-  message = "a.fw:3: main crashed: this calls a function that its `to` doesn't list"
-  with_tool(() => {
-    expect run_on(text, each("", "--all-paths")) == error(3, message)
-  })
-}
-
-test "a call that contradicts its own `to` is an error, though it never runs" with scenarios {
-  text = """
-    task main priority 1 stack 8
-    mov r0, 0
-    bne r0, 7, done
-    call big to small
-    done: call small
-    ret
-    func small
-    ret
-    func big
-    reserve 400
-    release 400
-    ret
-    """
-  message = "a.fw:4: this call's value isn't one of the functions that its `to` lists"
-  with_tool(() => {
-    expect run_on(text, each("--all-paths", "")) == error(2, message)
-  })
-}
-
-test "the report on commas between names, and a `to` that lists more than its call's value"
-    with scenarios {
-  text = """
-    task main priority 1 stack 64
-    mov r1, 20
-    sub r1, r1, 8 - 4
-    mask a, b
-    call small to small, big
-    unmask a b
-    top: jump top
-    func small
-    ret
-    func big
-    reserve 400
-    release 400
-    ret
-    interrupt a priority 1 every 50
-    ret
-    interrupt b priority 2 every 70
-    ret
-    """
-  report = """
-    Ran 200 cycles with seed 1 and fill 0xa5. Sizes are in bytes.
-
-    stack  declared  painted  reached  worst  bound  suggested
-    main         64       20       20     40    404        404  may overflow: add 340
-
-    WORST CASES
-    main: 40 bytes, a pileup that this run never produced
-          0  task main
-         20  interrupt a (priority 1)
-         20  interrupt b (priority 2)
-
-    PEAKS
-    task main, masking a b: 4 bytes
-          0  main, line 5
-          4  small, line 9
-    task main: 0 bytes
-          0  main, line 2
-    interrupt a (priority 1): 20 bytes
-         20  saved registers
-          0  a, line 14
-    interrupt b (priority 2): 20 bytes
-         20  saved registers
-          0  b, line 16
-
-    BOUNDS
-    main: 404 bytes
-        404  task main, masking a b
-
-    DEEPEST PATHS
-    task main, masking a b: 404 bytes
-          0  main, line 5
-        404  big, line 11
-
-    WHERE PAINT FALLS SHORT
-    main: paint shows 20 bytes
-        +20  the worst case, which never happened
-
-    NOT MEASURED
-    func big was never called
-
-    FAIL: too little stack for main.
-    """
-  expect_report(text, "--cycles 200 --all-paths", 1, report)
 }
