@@ -398,3 +398,73 @@ test "the report on an obstacle in a handler that never ran" with scenarios {
     """
   expect_report(text, "--all-paths --cycles 100", 1, report)
 }
+
+test "the report on a task and a handler that are in the same recursion" with scenarios {
+  text = """
+    task main priority 1 stack 100
+    top: mov r0, 1
+      call walk
+      add r2, r2, 1
+      blt r2, 2, top
+      halt
+    interrupt h priority 1
+      mov r0, 1
+      mov r1, 1
+      call walk
+      ret
+    func walk depth 2
+      bne r0, 0, more
+      bne r1, 0, out
+      raise h
+    out: ret
+    more: sub r0, r0, 1
+      push r0
+      call walk
+      pop r0
+      ret
+    """
+  report = """
+    Ran 57 cycles with seed 1 and fill 0xa5. Sizes are in bytes.
+
+    stack  declared  painted  reached  worst  bound  suggested
+    main        100       44       44     44     52         68  32 to spare
+
+    WORST CASES
+    main: 44 bytes, which this run reached
+         12  task main
+         32  interrupt h (priority 1)
+
+    PEAKS
+    task main: 12 bytes
+          0  main, line 3
+          8  walk, line 19
+          4  walk, line 13
+    interrupt h (priority 1): 32 bytes
+         20  saved registers
+          0  h, line 10
+          8  walk, line 19
+          4  walk, line 13
+
+    BOUNDS
+    main: 52 bytes
+         16  task main
+         36  interrupt h (priority 1)
+
+    DEEPEST PATHS
+    task main: 16 bytes
+          0  main, line 3
+          8  walk, line 19
+          8  walk, line 18
+    interrupt h (priority 1): 36 bytes
+         20  saved registers
+          0  h, line 10
+          8  walk, line 19
+          8  walk, line 18
+
+    NOT MEASURED
+    interrupt h (priority 1) skipped walk, line 15
+
+    PASS: every stack has its suggested size.
+    """
+  expect_report(text, "--cycles 200 --margin 25 --all-paths", 0, report)
+}

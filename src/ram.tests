@@ -63,6 +63,13 @@ test "less RAM than the stacks need in all is refused, and exactly that much isn
 test "a crash is reported, however little RAM there is" with scenarios {
   with_tool(() => {
     expect run_on("task a priority 1 stack 8 | push 0 | push 0 | ret", "--ram 4").exit_code == 3
+
+    text = """
+      task main priority 1 stack 64 | raise h | halt
+      interrupt h priority 1 | store r0, [sp + 16] | ret
+      """
+    expect run_on(text, "--cycles 100 --ram 4")
+      == error(3, "a.fw:6: h crashed: the return address was overwritten")
   })
 }
 

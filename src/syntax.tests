@@ -118,3 +118,36 @@ test "a label can be called `data`" with scenarios {
     expect result.stderr == "" and result.exit_code == 0
   })
 }
+
+test "the report on commas in declarations, and on the language's words as names" with scenarios {
+  text = """
+    const, depth, 8
+    task main, priority 1, stack 16
+      jump data
+    data: call to to to
+      halt
+    func to, depth 1
+      reserve depth
+      store sp, [sp]
+      release depth
+      ret
+    """
+  report = """
+    Ran 7 cycles with seed 1 and fill 0xa5. Sizes are in bytes.
+
+    stack  declared  painted  reached  worst  suggested
+    main         16       12       12     12         12  4 to spare
+
+    WORST CASES
+    main: 12 bytes, which this run reached
+         12  task main
+
+    PEAKS
+    task main: 12 bytes
+          0  main, line 4
+         12  to, line 7
+
+    PASS: every stack has its suggested size.
+    """
+  expect_report(text, "", 0, report)
+}
