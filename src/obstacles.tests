@@ -61,10 +61,10 @@ test "the obstacles are those that a plain search finds" (seed: u64) {
   expect found.obstructed
     == program.contexts().filter(context => not plain_obstacles.of(plain, context).is_empty())
 
-  expected = Set.of(program.contexts().flat_map(context => plain_obstacles.of(plain, context)))
+  expected = plain_obstacles.listed(plain, program.contexts())
   expect found.found.map(obstacle => {
-    (obstacle.line, Int(obstacle.kind) + 1, program.origins[obstacle.routine].routine)
-  }) == expected.keys().sorted()
+    (obstacle.line, obstacle.kind.name, program.origins[obstacle.routine].routine)
+  }) == expected.map(obstacle => (obstacle.line, obstacle.kind.name, obstacle.routine))
 }
 
 test "winding firmware has every kind of obstacle, but mostly none" {

@@ -2,6 +2,16 @@
 import ./firmware { Context }
 import ./listing { Listing, code_start }
 
+// Obstacles on one line are listed in this order.
+pub table PlainKind | words: Str {
+  size_in_register  | "size in a register"
+  unknown_target    | "unknown target"
+  recursion         | "recursion"
+  unbalanced_stack  | "unbalanced stack"
+}
+
+pub data PlainObstacle { line: Int, kind: PlainKind, routine: Text }
+
 pub fn entry(program: Listing, context: Context) -> Int {
   match context {
     :task(number) => program.tasks[number].entry
@@ -72,30 +82,40 @@ fn reachable(program: Listing, starts: [Int]) -> List<Int> {
   found.keys()
 }
 
-// Returns what a task or handler can reach, as (line, the ticket's number for it, routine).
-pub fn of(program: Listing, context: Context) -> List<(Int, Int, Text)> {
+// Returns each obstacle that any of these tasks and handlers can reach, in the report's order.
+pub fn listed(program: Listing, contexts: [Context]) -> List<PlainObstacle> {
+  found = Set.of(contexts.flat_map(context => of(program, context)))
+  found.keys().sorted_by(obstacle => (obstacle.line, Int(obstacle.kind)))
+}
+
+// Returns the obstacles that one task or handler can reach.
+pub fn of(program: Listing, context: Context) -> List<PlainObstacle> {
   code = reachable(program, [entry(program, context)])
-  var found = List<(Int, Int, Text)>()
+  var found = List<PlainObstacle>()
   for own in code.group_by(pc => program.code[pc].routine).values() {
-    (start, name) = (own[0], program.code[own[0]].routine)
+    (start, routine) = (own[0], program.code[own[0]].routine)
     for pc in own {
       line = program.code[pc]
-      if growth(program, pc) is none { found.push((line.number, 1, name)) }
+      if growth(program, pc) is none {
+        found.push(PlainObstacle { line: line.number, kind: :size_in_register, routine })
+      }
+
       if line.words[0] == "call" and callees(program, pc).is_empty() {
-        found.push((line.number, 2, name))
+        found.push(PlainObstacle { line: line.number, kind: :unknown_target, routine })
       }
     }
 
+    declared_at = program.declared_at[routine]
     called: List<Int> = own.flat_map(pc => callees(program, pc))
     if reachable(program, called.filter(callee => callee != start)).has(start)
-        or (called.has(start) and not program.depths.has(name)) {
-      found.push((program.declared_at[name], 3, name))
+        or (called.has(start) and not program.depths.has(routine)) {
+      found.push(PlainObstacle { line: declared_at, kind: :recursion, routine })
     }
 
     var frames = Map<Int, Int>()
     if own.all(pc => growth(program, pc) is not none)
         and is_unbalanced(program, start, 0, edit frames) {
-      found.push((program.declared_at[name], 4, name))
+      found.push(PlainObstacle { line: declared_at, kind: :unbalanced_stack, routine })
     }
   }
 

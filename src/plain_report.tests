@@ -232,11 +232,8 @@ fn bound_sections(model: Plain, paths: Plain, printed: [Text]) -> List<Text> {
       else choices[0]
   }
 
-  names = ["size in a register", "unknown target", "recursion", "unbalanced stack"]
-  found = Set.of(contexts(model).flat_map(context => plain_obstacles.of(model.program, context)))
-  obstacles: List<Text> = found.keys()
-    .sorted()
-    .map(((line, kind, routine)) => "{routine}, line {line}: {names[kind - 1]}")
+  obstacles: List<Text> = plain_obstacles.listed(model.program, contexts(model))
+    .map(obstacle => "{obstacle.routine}, line {obstacle.line}: {obstacle.kind.words}")
   section("BOUNDS", nests) + section("DEEPEST PATHS", deepest) + section("NO BOUND", obstacles)
 }
 
