@@ -7,7 +7,8 @@ import ./generated
 import ./main { with_tool }
 import ./memory { Fault }
 import ./plain { Plain }
-import ./plain_report { PeakKey }
+import ./plain_nests { PeakKey }
+import ./plain_report
 import ./sizing { Percent }
 import ./winding
 
@@ -88,7 +89,7 @@ fn expect_plain_report(
 
   nests = printed_nests(result.stdout, model)
   for stack, nest in nests {
-    expect model.can_nest(stack, nest)
+    expect plain_nests.can_nest(model.program, stack, nest)
     expect nest.sum(key => plain.total(model.peaks[key])) == model.worst(stack)
   }
 

@@ -1,5 +1,6 @@
 // Reads valid firmware for the plain controller, with no help from the assembler. Instructions stay
 // as words, and the plain controller works out what they mean each time that it runs one.
+import ./firmware { Context }
 
 // `callees` has the names after a call's `to`, which `words` stops short of.
 pub data PlainLine { routine: Text, number: Int, words: List<Text>, callees: List<Text> = [] }
@@ -80,6 +81,18 @@ pub fn read(text: Str) -> Listing {
 
   listing.stacks.append(shared_stacks)
   listing
+}
+
+// The tasks, and then the handlers.
+pub fn Listing.contexts(self) -> List<Context> {
+  List.filled_by(@tasks.size, number => Context.task(number))
+    + @all_lines().map(line => Context.handler(line))
+}
+
+pub fn Listing.all_lines(self) -> List<Int> { List.filled_by(@handlers.size, line => line) }
+
+pub fn Listing.priority(self, context: Context) -> Int {
+  if context is :handler(line) { @handlers[line].priority } else { 0 }
 }
 
 fn words_of(line: Str) -> List<Text> {

@@ -57,7 +57,7 @@ test "memory, peaks, frames, depths and worst cases match the plain controller's
     expect estimate.suggested == model.worst(stack) and estimate.suggested >= model.reached[stack]
     for upper, peak in estimate.nest {
       for lower in estimate.nest[..upper] {
-        expect model.priority(peak.context) > model.priority(lower.context)
+        expect model.program.priority(peak.context) > model.program.priority(lower.context)
         expect peak.context is :handler(line) and not masked_lines(lower).has(line)
       }
     }

@@ -59,9 +59,9 @@ test "the obstacles are those that a plain search finds" (seed: u64) {
   (program, plain) = (assembler.assemble(text), listing.read(text))
   found = of(program)
   expect found.obstructed
-    == program.contexts().filter(context => not plain_obstacles.of(plain, context).is_empty())
+    == program.contexts().filter(context => plain_obstacles.is_obstructed(plain, context))
 
-  expected = plain_obstacles.listed(plain, program.contexts())
+  expected = plain_obstacles.listed(plain)
   expect found.found.map(obstacle => {
     (obstacle.line, obstacle.kind.name, program.origins[obstacle.routine].routine)
   }) == expected.map(obstacle => (obstacle.line, obstacle.kind.name, obstacle.routine))

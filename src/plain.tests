@@ -4,6 +4,7 @@
 import random { Rng }
 import ./firmware { Context }
 import ./listing { Listing, code_start, position_of }
+import ./plain_nests { PeakKey, PeakSizes }
 
 // `pc` is the frame's latest instruction. A handler's first frame is its saved registers.
 pub data PlainFrame { pc: Int, bytes: Int }
@@ -35,7 +36,7 @@ pub data Plain {
   is_halted: Bool = false,
   crash: PlainCrash? = none,
   // The frames of each peak, by context and masked lines.
-  peaks: Map<(Context, List<Int>), List<PlainFrame>> = Map(),
+  peaks: Map<PeakKey, List<PlainFrame>> = Map(),
   reached: List<Int>,
   // The deepest that each instruction grew each stack.
   growth: Map<(Int, Int), Int> = Map(),
@@ -99,10 +100,6 @@ fn Plain.entered(self, line: Int) -> Live {
   }
 }
 
-pub fn Plain.priority(self, context: Context) -> Int {
-  if context is :handler(line) { @program.handlers[line].priority } else { 0 }
-}
-
 fn Plain.live(self) -> edit Live {
   if @handlers.is_empty() { @tasks[@current].live } else { @handlers[@handlers.size - 1] }
 }
@@ -131,12 +128,13 @@ fn Plain.tick(edit self) {
 
   open = @pending.keys().filter(line => {
     ([@tasks[@current].live] + @handlers).all(live => {
-      @priority(:handler(line)) > @priority(live.context) and not live.masked.has(line)
+      @program.priority(:handler(line)) > @program.priority(live.context)
+        and not live.masked.has(line)
     })
   })
 
   @cycle += 1
-  if open.min_by(line => (-@priority(:handler(line)), line)) is some(line) {
+  if open.min_by(line => (-@program.priority(:handler(line)), line)) is some(line) {
     _ = @pending.swap_remove(line)
     return_to = @live().pc
     @handlers.push(@entered(line))
@@ -281,7 +279,8 @@ fn Plain.execute(edit self) {
     "mask" => @set_masked(@live().masked.keys() + @named_lines(words[1..]))
     "unmask" =>
       @set_masked(@live().masked.keys().filter(each => not @named_lines(words[1..]).has(each)))
-    "setmask" => @set_masked(@all_lines().filter(each => ((@value(words[1..]) >> each) & 1) == 1))
+    "setmask" =>
+      @set_masked(@program.all_lines().filter(each => ((@value(words[1..]) >> each) & 1) == 1))
     "getmask" => @set(words[1], @live().masked.keys().sum(each => 1 << each))
     "raise" => @pending.add(position_of(@program.handlers, words[1]))
     "sleep" => {
@@ -374,10 +373,8 @@ fn Plain.check_may_stop(self) {
   crash_if(not @live().masked.is_empty(), "a task can't sleep, wait or end with interrupts masked")
 }
 
-fn Plain.all_lines(self) -> List<Int> { List.filled_by(@program.handlers.size, line => line) }
-
 fn Plain.named_lines(self, words: [Text]) -> List<Int> {
-  @all_lines().filter(line => match words {
+  @program.all_lines().filter(line => match words {
     ["all"] => true
     ["upto", priority] => @program.handlers[line].priority <= listing.number(priority)
     else => words.has(@program.handlers[line].name)
@@ -385,7 +382,9 @@ fn Plain.named_lines(self, words: [Text]) -> List<Int> {
 }
 
 fn Plain.set_masked(edit self, wanted: [Int]) {
-  masked = Set.of(wanted.filter(line => @priority(:handler(line)) > @priority(@live().context)))
+  masked = Set.of(
+    wanted.filter(line => @program.priority(:handler(line)) > @program.priority(@live().context))
+  )
   @live().masked = masked
 }
 
@@ -423,54 +422,8 @@ pub fn Plain.beyond_paint(self, stack: Int) -> List<(Int, Int)> {
   })
 }
 
-// Whether these peaks, lowest first, can all be on this stack at once.
-pub fn Plain.can_nest(self, stack: Int, nest: [(Context, List<Int>)]) -> Bool {
-  is_shared = @program.stacks.size > @tasks.size
-  var open = @all_lines()
-  for at, (context, masked) in nest {
-    is_allowed = if at == 0 and stack < @tasks.size {
-      context == :task(stack)
-    } else {
-      context is :handler(line) and open.has(line) and (not is_shared or stack == @tasks.size)
-    }
-
-    if not is_allowed { return false }
-    open = @open_above(open, context, masked)
-  }
-
-  true
+pub fn Plain.peak_sizes(self) -> PeakSizes {
+  Map.of_pairs(@peaks.map((key, frames) => (key, total(frames))))
 }
 
-// The lines among `open` that can still come in on top of a peak.
-fn Plain.open_above(self, open: [Int], context: Context, masked: [Int]) -> List<Int> {
-  open.filter(line => @priority(:handler(line)) > @priority(context) and not masked.has(line))
-}
-
-// Tries every nest of the open lines' peaks, and returns the most bytes that any of them has.
-fn Plain.most_of(self, open: [Int], edit known: Map<List<Int>, Int>) -> Int {
-  if known.get(open) is some(bytes) { return bytes }
-  var most = 0
-  for (context, masked), frames in @peaks {
-    if context is :handler(line) and open.has(line) {
-      most = max(most, total(frames) + @most_of(@open_above(open, context, masked), edit known))
-    }
-  }
-
-  known[open] = most
-  most
-}
-
-pub fn Plain.worst(self, stack: Int) -> Int {
-  is_shared = @program.stacks.size > @tasks.size
-  has_handlers = not is_shared or stack == @tasks.size
-  var most = 0, known = Map<List<Int>, Int>()
-  for (context, masked), frames in @peaks {
-    :task(number) = context else continue
-    if number != stack and stack != @tasks.size { continue }
-    own = if number == stack { total(frames) } else { 0 }
-    open: List<Int> = if has_handlers { @open_above(@all_lines(), context, masked) } else { [] }
-    most = max(most, own + @most_of(open, edit known))
-  }
-
-  most
-}
+pub fn Plain.worst(self, stack: Int) -> Int { plain_nests.worst(@program, @peak_sizes(), stack) }

@@ -82,14 +82,18 @@ fn reachable(program: Listing, starts: [Int]) -> List<Int> {
   found.keys()
 }
 
-// Returns each obstacle that any of these tasks and handlers can reach, in the report's order.
-pub fn listed(program: Listing, contexts: [Context]) -> List<PlainObstacle> {
-  found = Set.of(contexts.flat_map(context => of(program, context)))
+// Returns each obstacle that any task or handler can reach, in the report's order.
+pub fn listed(program: Listing) -> List<PlainObstacle> {
+  found = Set.of(program.contexts().flat_map(context => of(program, context)))
   found.keys().sorted_by(obstacle => (obstacle.line, Int(obstacle.kind)))
 }
 
+pub fn is_obstructed(program: Listing, context: Context) -> Bool {
+  not of(program, context).is_empty()
+}
+
 // Returns the obstacles that one task or handler can reach.
-pub fn of(program: Listing, context: Context) -> List<PlainObstacle> {
+fn of(program: Listing, context: Context) -> List<PlainObstacle> {
   code = reachable(program, [entry(program, context)])
   var found = List<PlainObstacle>()
   for own in code.group_by(pc => program.code[pc].routine).values() {

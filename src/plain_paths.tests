@@ -3,10 +3,31 @@
 import ./firmware { Context }
 import ./listing { Listing }
 import ./plain { PlainFrame, total }
-import ./plain_obstacles { callees, constant, entry, growth, next }
+import ./plain_nests { PeakKey, PeakSizes }
+import ./plain_obstacles { callees, constant, entry, growth, is_obstructed, next }
 
 // `pc` is the instruction that comes next.
 data State { pc: Int, masked: List<Int>, frames: List<PlainFrame> }
+
+// Returns the peaks on all paths. What can reach an obstacle has none.
+pub fn all_peaks(program: Listing) -> PeakSizes {
+  var found = Map<PeakKey, Int>()
+  for context in program.contexts().filter(each => not is_obstructed(program, each)) {
+    for masked, bytes in peaks(program, context) { found[(context, masked)] = bytes }
+  }
+
+  found
+}
+
+// Returns each stack's bound, or none if something that uses it can reach an obstacle.
+pub fn bounds(program: Listing) -> List<Int?> {
+  obstructed = program.contexts().filter(context => is_obstructed(program, context))
+  found = all_peaks(program)
+  List.filled_by(program.stacks.size, stack => {
+    if obstructed.any(context => plain_nests.uses(program, context, stack)) { return none }
+    plain_nests.worst(program, found, stack)
+  })
+}
 
 // Returns the most bytes that any path has with each set of masked lines.
 pub fn peaks(program: Listing, context: Context) -> Map<List<Int>, Int> {
@@ -67,7 +88,7 @@ fn successors(program: Listing, context: Context, state: State) -> List<State> {
     return [State { ..state, pc: frames[frames.size - 1].pc + 1, frames }]
   }
 
-  masked = List.filled_by(program.handlers.size, each => each).filter(each => {
+  masked = program.all_lines().filter(each => {
     outranks = context is not :handler(own)
       or program.handlers[each].priority > program.handlers[own].priority
     outranks and is_masked_after(program, line.words, each, state.masked.has(each))

@@ -3,11 +3,9 @@
 import ./firmware { Context }
 import ./listing
 import ./plain { Plain, PlainFrame, total }
+import ./plain_nests { PeakKey }
 import ./plain_obstacles
 import ./plain_paths
-
-// A peak's task or handler, and the lines that it had masked.
-pub type PeakKey = (Context, List<Int>)
 
 pub data Expected { lines: List<Text>, passes: Bool }
 
@@ -21,7 +19,7 @@ pub fn of(
   nests: [List<PeakKey>],
   all_paths: List<Text>?,
 ) -> Expected {
-  bounded = all_paths.map(_ => on_all_paths(model))
+  bounded = all_paths.map(_ => plain_paths.bounds(model.program))
   column: Text = if all_paths is none { "" } else { " bound" }
   var sizes: List<Text> = ["stack declared painted reached worst{column} suggested"]
   var unbounded = List<Text>()
@@ -29,7 +27,7 @@ pub fn of(
   shared_out = ram.map(bytes => shares(needs(model, all_paths is not none), bytes))
   for number, stack in model.program.stacks {
     (reached, worst) = (model.reached[number], model.worst(number))
-    bound = if bounded is some(paths) { bound_of(paths, number) } else { none }
+    bound = if bounded is some(bounds) { bounds[number] } else { none }
     needed = bound else worst
     var suggested = needed
     while suggested * 100 < needed * (100 + margin) { suggested += 4 }
@@ -61,11 +59,11 @@ pub fn of(
     paint.append(paint_gaps(model, number, worst))
   }
 
-  idle = contexts(model).filter(context => not model.has_run.has(context))
+  idle = model.program.contexts().filter(context => not model.has_run.has(context))
   var reasons = List<Text>()
   if not small.is_empty() { reasons.push("too little stack for {small.join(", ")}") }
   if not idle.is_empty() { reasons.push("not every task and handler ran") }
-  if contexts(model).any(context => is_unfinished(model, context)) {
+  if model.program.contexts().any(context => is_unfinished(model, context)) {
     reasons.push("not every handler finished")
   }
 
@@ -83,8 +81,8 @@ pub fn of(
   ]
   lines += sizes + [""]
   lines += section("WORST CASES", worst_cases) + section("PEAKS", peaks(model, nests))
-  if bounded is some(paths) and all_paths is some(printed) {
-    lines += bound_sections(model, paths, printed)
+  if bounded is some(bounds) and all_paths is some(printed) {
+    lines += bound_sections(model, bounds, printed)
   }
 
   lines += section("WHERE PAINT FALLS SHORT", paint)
@@ -95,8 +93,8 @@ pub fn of(
 pub fn needs(model: Plain, seeks_bounds: Bool) -> List<Int> {
   worst = List.filled_by(model.program.stacks.size, stack => Int(model.worst(stack)))
   if not seeks_bounds { return worst }
-  paths = on_all_paths(model)
-  List.filled_by(worst.size, stack => bound_of(paths, stack) else worst[stack])
+  bounds = plain_paths.bounds(model.program)
+  List.filled_by(worst.size, stack => bounds[stack] else worst[stack])
 }
 
 fn shares(needed: [Int], ram: Int) -> List<Int> {
@@ -128,16 +126,12 @@ fn advice(declared: Int, reached: Int, worst: Int, bound: Int, suggested: Int) -
   "overflowed: add {suggested - declared}"
 }
 
-fn contexts(model: Plain) -> List<Context> {
-  model.peaks.keys().filter(key => key.1.is_empty()).map(key => key.0)
-}
-
 pub fn title(model: Plain, key: PeakKey) -> Text {
   (context, masked) = key
   name = if context is :task(_) {
     "task {model.name(context)}"
   } else {
-    "interrupt {model.name(context)} (priority {model.priority(context)})"
+    "interrupt {model.name(context)} (priority {model.program.priority(context)})"
   }
 
   names: List<Text> = masked.map(line => model.name(:handler(line)))
@@ -150,7 +144,7 @@ fn place(model: Plain, pc: Int) -> Text {
 
 fn peaks(model: Plain, nests: [List<PeakKey>]) -> List<Text> {
   var lines = List<Text>()
-  for context in contexts(model) {
+  for context in model.program.contexts() {
     own = model.peaks.keys().filter(key => key.0 == context)
     var keys: List<PeakKey> = [
       own.max_by(key => total(model.peaks[key])) else panic("it has a peak"),
@@ -173,41 +167,13 @@ fn peak_rows(model: Plain, key: PeakKey, frames: [PlainFrame]) -> List<Text> {
   lines + frame_rows(model, frames[if key.0 is :handler(_) { 1 } else { 0 }..])
 }
 
-// Returns the model with the peaks on all paths in place of the run's. What's obstructed has none.
-fn on_all_paths(model: Plain) -> Plain {
-  var peaks_found = Map<PeakKey, List<PlainFrame>>()
-  for context in contexts(model)
-      .filter(each => plain_obstacles.of(model.program, each).is_empty()) {
-    for masked, bytes in plain_paths.peaks(model.program, context) {
-      peaks_found[(context, masked)] = [PlainFrame { pc: 0, bytes }]
-    }
-  }
-
-  Plain { ..model, peaks: peaks_found }
-}
-
-fn bound_of(paths: Plain, stack: Int) -> Int? {
-  (tasks, has_shared_stack) = (paths.tasks.size, paths.program.stacks.size > paths.tasks.size)
-  var users: List<Context> = if stack < tasks { [:task(stack)] } else { [] }
-  if stack == tasks or not has_shared_stack {
-    users += List.filled_by(paths.program.handlers.size, line => Context.handler(line))
-  }
-
-  if not users.all(context => paths.peaks.has((context, []))) { return none }
-
-  // Even a task that's obstructed starts with nothing masked.
-  var started = copy paths
-  _ = started.peaks.get_or_insert((:task(0), []), [])
-  started.worst(stack)
-}
-
-fn bound_sections(model: Plain, paths: Plain, printed: [Text]) -> List<Text> {
-  rows: List<(Text, PeakKey)> =
-    paths.peaks.map((key, frames) => ("{total(frames)} {title(model, key)}", key))
+fn bound_sections(model: Plain, bounds: [Int?], printed: [Text]) -> List<Text> {
+  on_paths = plain_paths.all_peaks(model.program)
+  rows: List<(Text, PeakKey)> = on_paths.map((key, bytes) => ("{bytes} {title(model, key)}", key))
   by_row = Map.of_pairs(rows)
   var nests = List<Text>(), mentioned = List<PeakKey>()
   for number, stack in model.program.stacks {
-    bound = bound_of(paths, number) else continue
+    bound = bounds[number] else continue
     if bound <= model.worst(number) { continue }
     nests.push("{stack.name}: {bound} bytes")
     var at =
@@ -220,19 +186,21 @@ fn bound_sections(model: Plain, paths: Plain, printed: [Text]) -> List<Text> {
       at += 1
     }
 
-    expect paths.can_nest(number, nest) and nest.sum(key => total(paths.peaks[key])) == bound
+    expect plain_nests.can_nest(model.program, number, nest)
+      and nest.sum(key => on_paths[key]) == bound
   }
 
   var deepest = List<Text>()
-  for key in contexts(model).flat_map(context => mentioned.filter(each => each.0 == context)) {
+  for key in model.program.contexts()
+      .flat_map(context => mentioned.filter(each => each.0 == context)) {
     rest = printed[(printed.find("DEEPEST PATHS") else 0) + 1 + deepest.size..]
-    choices = plain_paths.frames_at(model.program, key.0, key.1, total(paths.peaks[key]))
+    choices = plain_paths.frames_at(model.program, key.0, key.1, on_paths[key])
       .map(frames => peak_rows(model, key, frames))
     deepest += choices.first_where(choice => rest.first_items(choice.size) == choice)
       else choices[0]
   }
 
-  obstacles: List<Text> = plain_obstacles.listed(model.program, contexts(model))
+  obstacles: List<Text> = plain_obstacles.listed(model.program)
     .map(obstacle => "{obstacle.routine}, line {obstacle.line}: {obstacle.kind.words}")
   section("BOUNDS", nests) + section("DEEPEST PATHS", deepest) + section("NO BOUND", obstacles)
 }
@@ -277,7 +245,7 @@ fn is_unfinished(model: Plain, context: Context) -> Bool {
 
 fn incomplete(model: Plain) -> List<Text> {
   var lines = List<Text>()
-  for context in contexts(model) {
+  for context in model.program.contexts() {
     name = title(model, (context, []))
     if not model.has_run.has(context) { lines.push("{name} never ran") }
     if is_unfinished(model, context) { lines.push("{name} never finished") }
@@ -288,7 +256,7 @@ fn incomplete(model: Plain) -> List<Text> {
 
 fn skipped(model: Plain) -> List<Text> {
   var lines = List<Text>()
-  for context in contexts(model).filter(each => model.has_run.has(each)) {
+  for context in model.program.contexts().filter(each => model.has_run.has(each)) {
     var by_routine = Map<Text, List<Int>>()
     for pc, line in model.program.code {
       is_its_code = line.routine == model.name(context) or model.called.has((context, line.routine))
