@@ -1,5 +1,5 @@
 // Compares what the command prints, and its exit code, with the plain controller's report.
-import server/scenarios { CommandResult }
+import server/scenarios
 import ./assembler
 import ./branching
 import ./command { error, pump, run_on, section_lines }
@@ -7,8 +7,7 @@ import ./generated
 import ./main { with_tool }
 import ./memory { Fault }
 import ./plain { Plain }
-import ./plain_nests { PeakKey }
-import ./plain_report
+import ./plain_report { Options }
 import ./sizing { Percent }
 import ./winding
 
@@ -49,55 +48,31 @@ test "the printed sizes are the plain controller's, and the printed rows add up"
   })
 }
 
-// Returns the peaks that the report lists under each worst case.
-fn printed_nests(printed: Str, model: Plain) -> List<List<PeakKey>> {
-  by_title = Map.of(model.peaks.keys(), key => (plain_report.title(model, key), key))
-  var nests = List<List<PeakKey>>()
-  for line in section_lines(printed, "WORST CASES") {
-    if line.starts_with(" ") {
-      nests[nests.size - 1].push(by_title[line.words().list()[1..].join(" ")])
-    } else {
-      nests.push([])
-    }
-  }
-
-  nests
+fn command_line(options: Options) -> Text {
+  var line = "--cycles {options.cycles} --seed {options.seed}"
+  line.add(" --fill {options.fill} --margin {options.margin}")
+  if options.ram is some(bytes) { line.add(" --ram {bytes}") }
+  if options.all_paths { line.add(" --all-paths") }
+  line
 }
 
-fn expect_plain_report(
-  text: Str,
-  cycles: Int,
-  seed: u64,
-  fill: u8,
-  margin: Int,
-  all_paths: Bool = false,
-  ram: Int? = none,
-) {
-  model = plain.run(text, cycles, seed, fill)
-  var options = "--cycles {cycles} --seed {seed} --fill {fill} --margin {margin}"
-  if ram is some(bytes) { options.add(" --ram {bytes}") }
-  result = run_on(text, if all_paths { "{options} --all-paths" } else { options })
+fn plain_run(text: Str, options: Options) -> Plain {
+  plain.run(text, options.cycles, options.seed, options.fill)
+}
+
+fn expect_plain_report(text: Str, options: Options) {
+  model = plain_run(text, options)
+  result = run_on(text, command_line(options))
   if model.crash_message() is some(message) {
     expect result == error(3, "a.fw:{message}")
-    return
+  } else if plain_report.shortage(model, options) is some(message) {
+    expect result == error(2, message)
+  } else {
+    printed: List<Text> = result.stdout.lines().map(line => line.words().list().join(" "))
+    expected = plain_report.of(model, options, printed)
+    expect printed == expected.lines
+    expect result.stderr == "" and result.exit_code == if expected.passes { 0 } else { 1 }
   }
-
-  if ram is some(bytes) and plain_report.shortage(model, bytes, all_paths) is some(message) {
-    expect result == error(2, "{message}")
-    return
-  }
-
-  nests = printed_nests(result.stdout, model)
-  for stack, nest in nests {
-    expect plain_nests.can_nest(model.program, stack, nest)
-    expect nest.sum(key => plain.total(model.peaks[key])) == model.worst(stack)
-  }
-
-  printed: List<Text> = result.stdout.lines().map(line => line.words().list().join(" "))
-  expected =
-    plain_report.of(model, seed, margin, ram, nests, if all_paths { printed } else { none })
-  expect printed == expected.lines
-  expect result.stderr == "" and result.exit_code == if expected.passes { 0 } else { 1 }
 }
 
 test "the whole report and the exit code are the plain controller's" (
@@ -107,7 +82,8 @@ test "the whole report and the exit code are the plain controller's" (
 ) with scenarios {
   set_time_limit(120s)
   fill: u8 = if is_zero_fill { 0 } else { 0xa5 }
-  with_tool(() => expect_plain_report(generated.firmware_text(seed), 1000, seed, fill, margin))
+  options = Options { cycles: 1000, seed, fill, margin }
+  with_tool(() => expect_plain_report(generated.firmware_text(seed), options))
 }
 
 test "wherever a run ends or gets stuck, the report is the plain controller's" (seed: u64)
@@ -115,8 +91,8 @@ test "wherever a run ends or gets stuck, the report is the plain controller's" (
   set_time_limit(120s)
   text = branching.firmware_text(seed)
   with_tool(() => {
-    for cycles in 1..=40 { expect_plain_report(text, cycles, seed, 0xa5, 0) }
-    expect_plain_report(text, 300, seed, 0xa5, 0)
+    for cycles in 1..=40 { expect_plain_report(text, Options { cycles, seed }) }
+    expect_plain_report(text, Options { cycles: 300, seed })
   })
 }
 
@@ -124,7 +100,8 @@ test "the report with `--all-paths` is the plain search's" (seed: u64, margin: P
     with scenarios {
   set_time_limit(120s)
   text = each(winding.firmware_text(seed), branching.firmware_text(seed))
-  with_tool(() => expect_plain_report(text, 300, seed, 0xa5, margin, all_paths: true))
+  options = Options { cycles: 300, seed, margin, all_paths: true }
+  with_tool(() => expect_plain_report(text, options))
 }
 
 // The RAM goes from the least that's allowed to the most, by way of about what the stacks need.
@@ -132,23 +109,24 @@ test "the report with `--ram` is the plain controller's" (seed: u64, all_paths: 
     with scenarios {
   set_time_limit(120s)
   text = if all_paths { winding.firmware_text(seed) } else { generated.firmware_text(seed) }
-  needed = plain_report.needs(plain.run(text, 300, seed, 0xa5), all_paths).sum()
+  options = Options { cycles: 300, seed, all_paths }
+  needed = plain_report.needs(plain_run(text, options), options).sum()
   with_tool(() => {
     for ram in [4, needed / 8 * 4, needed - 4, needed, needed + 4 * Int(words), 1 << 30] {
-      expect_plain_report(text, 300, seed, 0xa5, 0, all_paths, max(ram, 4))
+      expect_plain_report(text, Options { ..options, ram: max(ram, 4) })
     }
   })
 }
 
 test "the example's report is the plain controller's" with scenarios {
-  with_tool(() => expect_plain_report(pump, 25_000, 1, 0xa5, 10))
+  with_tool(() => expect_plain_report(pump, Options { cycles: 25_000, seed: 1, margin: 10 }))
 }
 
 test "firmware crashes just where the plain controller's does, and then gets no sizes" (seed: u64)
     with scenarios {
   set_time_limit(120s)
   text = generated.firmware_text(seed, is_reckless: true)
-  with_tool(() => expect_plain_report(text, 500, seed, 0xa5, 0))
+  with_tool(() => expect_plain_report(text, Options { cycles: 500, seed }))
 }
 
 test "reckless firmware has every kind of crash" {

@@ -1,100 +1,95 @@
 // Writes the report that the plain controller's run calls for. Its lines have single spaces between
 // words, since the examples test the layout.
+//
+// Nests and paths can tie for the deepest, and the command may give any of them. So the functions
+// that take its `printed` lines check the one that it gave, and then use that.
 import ./firmware { Context }
 import ./listing
 import ./plain { Plain, PlainFrame, total }
-import ./plain_nests { PeakKey }
+import ./plain_nests { PeakKey, PeakSizes }
 import ./plain_obstacles
 import ./plain_paths
 
-pub data Expected { lines: List<Text>, passes: Bool }
-
-// Several nests can tie for the worst, so the caller says which were printed, and checks them.
-// Bounds and paths can tie too, so for `--all-paths` it gives the printed lines to choose by.
-pub fn of(
-  model: Plain,
+// The command's options.
+pub data Options {
+  cycles: Int,
   seed: u64,
-  margin: Int,
-  ram: Int?,
-  nests: [List<PeakKey>],
-  all_paths: List<Text>?,
-) -> Expected {
-  bounded = all_paths.map(_ => plain_paths.bounds(model.program))
-  column: Text = if all_paths is none { "" } else { " bound" }
-  var sizes: List<Text> = ["stack declared painted reached worst{column} suggested"]
-  var unbounded = List<Text>()
-  var worst_cases = List<Text>(), paint = List<Text>(), small = List<Text>()
-  shared_out = ram.map(bytes => shares(needs(model, all_paths is not none), bytes))
-  for number, stack in model.program.stacks {
-    (reached, worst) = (model.reached[number], model.worst(number))
-    bound = if bounded is some(bounds) { bounds[number] } else { none }
-    needed = bound else worst
-    var suggested = needed
-    while suggested * 100 < needed * (100 + margin) { suggested += 4 }
-    if shared_out is some(each_share) { suggested = each_share[number] }
-    if stack.declared < suggested { small.push(stack.name) }
-
-    var numbers = "{stack.declared} {model.painted(number)} {reached} {worst}"
-    var comment = advice(stack.declared, reached, worst, needed, suggested)
-    if bound is some(bytes) {
-      numbers.add(" {bytes}")
-    } else if all_paths is not none {
-      numbers.add(" -")
-      unbounded.push(stack.name)
-      if comment.ends_with("to spare") { comment = "no bound" }
-    }
-
-    sizes.push("{stack.name} {numbers} {suggested} {comment}")
-    outcome = if worst == reached {
-      "which this run reached"
-    } else {
-      "a pileup that this run never produced"
-    }
-
-    worst_cases.push("{stack.name}: {worst} bytes, {outcome}")
-    for key in nests[number] {
-      worst_cases.push("{total(model.peaks[key])} {title(model, key)}")
-    }
-
-    paint.append(paint_gaps(model, number, worst))
-  }
-
-  idle = model.program.contexts().filter(context => not model.has_run.has(context))
-  var reasons = List<Text>()
-  if not small.is_empty() { reasons.push("too little stack for {small.join(", ")}") }
-  if not idle.is_empty() { reasons.push("not every task and handler ran") }
-  if model.program.contexts().any(context => is_unfinished(model, context)) {
-    reasons.push("not every handler finished")
-  }
-
-  if not unbounded.is_empty() { reasons.push("no bound for {unbounded.join(", ")}") }
-  verdict = if reasons.is_empty() {
-    "PASS: every stack has its suggested size."
-  } else {
-    "FAIL: {reasons.join("; ")}."
-  }
-
-  options = "seed {seed} and fill 0x{model.fill.hex(2)}"
-  var lines: List<Text> = [
-    "Ran {model.cycle.with_commas()} cycles with {options}. Sizes are in bytes.",
-    "",
-  ]
-  lines += sizes + [""]
-  lines += section("WORST CASES", worst_cases) + section("PEAKS", peaks(model, nests))
-  if bounded is some(bounds) and all_paths is some(printed) {
-    lines += bound_sections(model, bounds, printed)
-  }
-
-  lines += section("WHERE PAINT FALLS SHORT", paint)
-  lines += section("NOT MEASURED", incomplete(model) + skipped(model) + uncalled(model))
-  Expected { lines: lines + [verdict], passes: reasons.is_empty() }
+  fill: u8 = 0xa5,
+  margin: Int = 0,
+  ram: Int? = none,
+  all_paths: Bool = false,
 }
 
-pub fn needs(model: Plain, seeks_bounds: Bool) -> List<Int> {
-  worst = List.filled_by(model.program.stacks.size, stack => Int(model.worst(stack)))
-  if not seeks_bounds { return worst }
-  bounds = plain_paths.bounds(model.program)
-  List.filled_by(worst.size, stack => bounds[stack] else worst[stack])
+pub data Expected { lines: List<Text>, passes: Bool }
+
+// One stack's row of the table.
+data Row {
+  name: Text,
+  declared: Int,
+  painted: Int,
+  reached: Int,
+  worst: Int,
+  bound: Int?,
+  lacks_bound: Bool,  // One was asked for, and there's none.
+  suggested: Int,
+}
+
+pub fn of(model: Plain, options: Options, printed: [Text]) -> Expected {
+  rows = rows_of(model, options)
+  nests = List.filled_by(rows.size, stack => {
+    row = rows[stack]
+    printed_nest(model, model.peak_sizes(), stack, row.worst, under(printed, worst_heading(row)))
+  })
+
+  run =
+    "{model.cycle.with_commas()} cycles with seed {options.seed} and fill 0x{options.fill.hex(2)}"
+  var lines: List<Text> = ["Ran {run}. Sizes are in bytes.", ""]
+  lines += size_table(rows, options.all_paths)
+  lines += section("WORST CASES", worst_cases(model, rows, nests))
+  lines += section("PEAKS", peaks(model, nests))
+  if options.all_paths { lines += bound_sections(model, rows, printed) }
+  lines += section("WHERE PAINT FALLS SHORT", paint_gaps(model, rows))
+  lines += section("NOT MEASURED", incomplete(model) + skipped(model) + uncalled(model))
+
+  reasons = reasons_to_fail(model, rows)
+  Expected { lines: lines + [verdict(reasons)], passes: reasons.is_empty() }
+}
+
+fn rows_of(model: Plain, options: Options) -> List<Row> {
+  found = bounds(model, options)
+  needed = needs(model, options)
+  suggested = if options.ram is some(ram) {
+    shares(needed, ram)
+  } else {
+    needed.map(need => with_margin(need, options.margin))
+  }
+
+  List.filled_by(model.program.stacks.size, stack => Row {
+    name: model.program.stacks[stack].name,
+    declared: model.program.stacks[stack].declared,
+    painted: model.painted(stack),
+    reached: model.reached[stack],
+    worst: model.worst(stack),
+    bound: found[stack],
+    lacks_bound: options.all_paths and found[stack] is none,
+    suggested: suggested[stack],
+  })
+}
+
+fn bounds(model: Plain, options: Options) -> List<Int?> {
+  if options.all_paths { return plain_paths.bounds(model.program) }
+  List.filled(model.program.stacks.size, none)
+}
+
+pub fn needs(model: Plain, options: Options) -> List<Int> {
+  found = bounds(model, options)
+  List.filled_by(found.size, stack => found[stack] else model.worst(stack))
+}
+
+fn with_margin(need: Int, margin: Int) -> Int {
+  var size = need
+  while size * 100 < need * (100 + margin) { size += 4 }
+  size
 }
 
 fn shares(needed: [Int], ram: Int) -> List<Int> {
@@ -109,8 +104,9 @@ fn shares(needed: [Int], ram: Int) -> List<Int> {
 }
 
 // Returns the error if there's less RAM than the stacks need in all.
-pub fn shortage(model: Plain, ram: Int, seeks_bounds: Bool) -> Text? {
-  needed = needs(model, seeks_bounds).sum()
+pub fn shortage(model: Plain, options: Options) -> Text? {
+  ram = try options.ram
+  needed = needs(model, options).sum()
   if ram < needed { "--ram is too small: the stacks need {needed} bytes in all" } else { none }
 }
 
@@ -118,15 +114,54 @@ fn section(heading: Text, lines: List<Text>) -> List<Text> {
   if lines.is_empty() { [] } else { [heading] + lines + [""] }
 }
 
-fn advice(declared: Int, reached: Int, worst: Int, bound: Int, suggested: Int) -> Text {
-  if declared >= suggested { return "{declared - suggested} to spare" }
-  if declared >= bound { return "short of the margin: add {suggested - declared}" }
-  if declared >= worst { return "may overflow: add {suggested - declared}" }
-  if declared >= reached { return "can overflow: add {suggested - declared}" }
-  "overflowed: add {suggested - declared}"
+fn size_table(rows: [Row], has_bounds: Bool) -> List<Text> {
+  column: Text = if has_bounds { " bound" } else { "" }
+  section("stack declared painted reached worst{column} suggested", rows.map(row => size_line(row)))
 }
 
-pub fn title(model: Plain, key: PeakKey) -> Text {
+fn size_line(row: Row) -> Text {
+  var line = "{row.name} {row.declared} {row.painted} {row.reached} {row.worst}"
+  if row.bound is some(bytes) { line.add(" {bytes}") }
+  if row.lacks_bound { line.add(" -") }
+  "{line} {row.suggested} {advice(row)}"
+}
+
+fn advice(row: Row) -> Text {
+  missing = row.suggested - row.declared
+  if missing <= 0 {
+    return if row.lacks_bound { "no bound" } else { "{-missing} to spare" }
+  }
+
+  if row.declared >= (row.bound else row.worst) { return "short of the margin: add {missing}" }
+  if row.declared >= row.worst { return "may overflow: add {missing}" }
+  if row.declared >= row.reached { return "can overflow: add {missing}" }
+  "overflowed: add {missing}"
+}
+
+fn reasons_to_fail(model: Plain, rows: [Row]) -> List<Text> {
+  contexts = model.program.contexts()
+  small: List<Text> = rows.filter(row => row.declared < row.suggested).map(row => row.name)
+  unbounded: List<Text> = rows.filter(row => row.lacks_bound).map(row => row.name)
+  var reasons = List<Text>()
+  if not small.is_empty() { reasons.push("too little stack for {small.join(", ")}") }
+  if contexts.any(context => not model.has_run.has(context)) {
+    reasons.push("not every task and handler ran")
+  }
+
+  if contexts.any(context => is_unfinished(model, context)) {
+    reasons.push("not every handler finished")
+  }
+
+  if not unbounded.is_empty() { reasons.push("no bound for {unbounded.join(", ")}") }
+  reasons
+}
+
+fn verdict(reasons: [Text]) -> Text {
+  if reasons.is_empty() { return "PASS: every stack has its suggested size." }
+  "FAIL: {reasons.join("; ")}."
+}
+
+fn title(model: Plain, key: PeakKey) -> Text {
   (context, masked) = key
   name = if context is :task(_) {
     "task {model.name(context)}"
@@ -142,6 +177,51 @@ fn place(model: Plain, pc: Int) -> Text {
   "{model.program.code[pc].routine}, line {model.program.code[pc].number}"
 }
 
+// Returns all that was printed after a heading.
+fn under(printed: [Text], heading: Text) -> [Text] {
+  at = printed.find(heading) else panic("the report has no line `{heading}`")
+  printed[at + 1..]
+}
+
+// Reads the nest that `printed` begins with, and checks that it's possible and has these bytes.
+fn printed_nest(
+  model: Plain,
+  sizes: PeakSizes,
+  stack: Int,
+  bytes: Int,
+  printed: [Text],
+) -> List<PeakKey> {
+  by_line = Map.of(sizes.keys(), key => (nest_line(model, sizes, key), key))
+  var nest = List<PeakKey>()
+  while by_line.get(printed[nest.size]) is some(key) { nest.push(key) }
+
+  expect plain_nests.can_nest(model.program, stack, nest) and nest.sum(key => sizes[key]) == bytes
+  nest
+}
+
+fn nest_line(model: Plain, sizes: PeakSizes, key: PeakKey) -> Text {
+  "{sizes[key]} {title(model, key)}"
+}
+
+fn worst_heading(row: Row) -> Text {
+  if row.worst == row.reached {
+    return "{row.name}: {row.worst} bytes, which this run reached"
+  }
+
+  "{row.name}: {row.worst} bytes, a pileup that this run never produced"
+}
+
+fn worst_cases(model: Plain, rows: [Row], nests: [List<PeakKey>]) -> List<Text> {
+  sizes = model.peak_sizes()
+  var lines = List<Text>()
+  for stack, row in rows {
+    lines.push(worst_heading(row))
+    for key in nests[stack] { lines.push(nest_line(model, sizes, key)) }
+  }
+
+  lines
+}
+
 fn peaks(model: Plain, nests: [List<PeakKey>]) -> List<Text> {
   var lines = List<Text>()
   for context in model.program.contexts() {
@@ -155,74 +235,90 @@ fn peaks(model: Plain, nests: [List<PeakKey>]) -> List<Text> {
       }
     }
 
-    for key in keys { lines += peak_rows(model, key, model.peaks[key]) }
+    for key in keys { lines += peak_lines(model, key, model.peaks[key]) }
   }
 
   lines
 }
 
-fn peak_rows(model: Plain, key: PeakKey, frames: [PlainFrame]) -> List<Text> {
+fn peak_lines(model: Plain, key: PeakKey, frames: [PlainFrame]) -> List<Text> {
   var lines: List<Text> = ["{title(model, key)}: {total(frames)} bytes"]
   if key.0 is :handler(_) { lines.push("20 saved registers") }
-  lines + frame_rows(model, frames[if key.0 is :handler(_) { 1 } else { 0 }..])
+  lines + frame_lines(model, frames[if key.0 is :handler(_) { 1 } else { 0 }..])
 }
 
-fn bound_sections(model: Plain, bounds: [Int?], printed: [Text]) -> List<Text> {
-  on_paths = plain_paths.all_peaks(model.program)
-  rows: List<(Text, PeakKey)> = on_paths.map((key, bytes) => ("{bytes} {title(model, key)}", key))
-  by_row = Map.of_pairs(rows)
-  var nests = List<Text>(), mentioned = List<PeakKey>()
-  for number, stack in model.program.stacks {
-    bound = bounds[number] else continue
-    if bound <= model.worst(number) { continue }
-    nests.push("{stack.name}: {bound} bytes")
-    var at =
-      printed.find(nests[nests.size - 1]) else panic("the bound of {stack.name} isn't listed")
-    var nest = List<PeakKey>()
-    while by_row.get(printed[at + 1]) is some(key) {
-      nest.push(key)
-      mentioned.push_unique(key)
-      nests.push(printed[at + 1])
-      at += 1
-    }
-
-    expect plain_nests.can_nest(model.program, number, nest)
-      and nest.sum(key => on_paths[key]) == bound
-  }
-
-  var deepest = List<Text>()
-  for key in model.program.contexts()
-      .flat_map(context => mentioned.filter(each => each.0 == context)) {
-    rest = printed[(printed.find("DEEPEST PATHS") else 0) + 1 + deepest.size..]
-    choices = plain_paths.frames_at(model.program, key.0, key.1, on_paths[key])
-      .map(frames => peak_rows(model, key, frames))
-    deepest += choices.first_where(choice => rest.first_items(choice.size) == choice)
-      else choices[0]
-  }
-
-  obstacles: List<Text> = plain_obstacles.listed(model.program)
-    .map(obstacle => "{obstacle.routine}, line {obstacle.line}: {obstacle.kind.words}")
-  section("BOUNDS", nests) + section("DEEPEST PATHS", deepest) + section("NO BOUND", obstacles)
-}
-
-fn frame_rows(model: Plain, frames: [PlainFrame]) -> List<Text> {
-  var rows = List<Text>(), count = 0
+fn frame_lines(model: Plain, frames: [PlainFrame]) -> List<Text> {
+  var lines = List<Text>(), count = 0
   for at, frame in frames {
     count += 1
     if at + 1 < frames.size and frames[at + 1] == frame { continue }
     repeats = if count == 1 { "" } else { " ({count} frames of {frame.bytes})" }
-    rows.push("{count * frame.bytes} {place(model, frame.pc)}{repeats}")
+    lines.push("{count * frame.bytes} {place(model, frame.pc)}{repeats}")
     count = 0
   }
 
-  rows
+  lines
 }
 
-fn paint_gaps(model: Plain, stack: Int, worst: Int) -> List<Text> {
-  painted = model.painted(stack)
-  var rows = List<Text>()
-  if worst > model.reached[stack] {
-    rows.push("+{worst - painted} the worst case, which never happened")
+fn bound_sections(model: Plain, rows: [Row], printed: [Text]) -> List<Text> {
+  sizes = plain_paths.all_peaks(model.program)
+  var nests = List<Text>(), mentioned = List<PeakKey>()
+  for stack, row in rows {
+    bound = row.bound else continue
+    if bound <= row.worst { continue }
+    heading = "{row.name}: {bound} bytes"
+    nests.push(heading)
+    for key in printed_nest(model, sizes, stack, bound, under(printed, heading)) {
+      nests.push(nest_line(model, sizes, key))
+      mentioned.push_unique(key)
+    }
+  }
+
+  obstacles: List<Text> = plain_obstacles.listed(model.program)
+    .map(obstacle => "{obstacle.routine}, line {obstacle.line}: {obstacle.kind.words}")
+  section("BOUNDS", nests)
+    + section("DEEPEST PATHS", deepest_paths(model, sizes, mentioned, printed))
+    + section("NO BOUND", obstacles)
+}
+
+fn deepest_paths(
+  model: Plain,
+  sizes: PeakSizes,
+  mentioned: [PeakKey],
+  printed: [Text],
+) -> List<Text> {
+  var lines = List<Text>()
+  for context in model.program.contexts() {
+    for key in mentioned.filter(each => each.0 == context) {
+      rest = under(printed, "DEEPEST PATHS")[lines.size..]
+      choices = plain_paths.frames_at(model.program, context, key.1, sizes[key])
+        .map(frames => peak_lines(model, key, frames))
+
+      // If it printed none of them, comparing the reports will show how it differs from the first.
+      lines += choices.first_where(choice => rest.first_items(choice.size) == choice)
+        else choices[0]
+    }
+  }
+
+  lines
+}
+
+fn paint_gaps(model: Plain, rows: [Row]) -> List<Text> {
+  var lines = List<Text>()
+  for stack, row in rows {
+    gaps = gaps_of(model, stack, row)
+    if not gaps.is_empty() {
+      lines += ["{row.name}: paint shows {row.painted} bytes"] + gaps
+    }
+  }
+
+  lines
+}
+
+fn gaps_of(model: Plain, stack: Int, row: Row) -> List<Text> {
+  var lines = List<Text>()
+  if row.worst > row.reached {
+    lines.push("+{row.worst - row.painted} the worst case, which never happened")
   }
 
   for (pc, depth) in model.beyond_paint(stack).sorted_by(spot => (-spot.1, spot.0)) {
@@ -232,11 +328,10 @@ fn paint_gaps(model: Plain, stack: Int, worst: Int) -> List<Text> {
       "reserved, but never written"
     }
 
-    rows.push("+{depth - painted} {place(model, pc)}: {cause}")
+    lines.push("+{depth - row.painted} {place(model, pc)}: {cause}")
   }
 
-  if rows.is_empty() { return [] }
-  ["{model.program.stacks[stack].name}: paint shows {painted} bytes"] + rows
+  lines
 }
 
 fn is_unfinished(model: Plain, context: Context) -> Bool {
