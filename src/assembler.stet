@@ -2,7 +2,7 @@
 import ./firmware { Firmware, Instruction, Op, Pc, Register }
 import ./flow
 import ./lines { Lines }
-import ./outline { Kind, Outline, Routine }
+import ./outline { Outline, Routine }
 import ./source { SourceError, Statement }
 
 // The operands that an instruction takes. A value is a sum of numbers, names and one register.
@@ -59,12 +59,6 @@ table mnemonic(word: Str) -> (Op, Form)? {
   else      => none
 }
 
-table return_op(kind: Kind) -> Op {
-  :function => :ret
-  :handler  => :system(:leave)
-  :task     => :system(:finish)
-}
-
 pub fn assemble(text: Str) -> Firmware {
   plan = outline.of(text)
   var program = copy plan.firmware
@@ -99,46 +93,47 @@ fn add_routine(edit program: Firmware, plan: Outline, routine: Routine) {
 
   code[start].is_function_start = routine.kind is :function
   code[start].depth = routine.depth
-  for edit made in code[start..] {
-    if made.op is :ret and routine.depth > 0 {
-      (made.depth, made.target) = (routine.depth, u16(start))
-    }
-  }
 }
 
 fn instruction(plan: Outline, routine: Routine, edit statement: Statement) -> Instruction {
   word = statement.name("an instruction")
   (op, form) = mnemonic(word) else fail statement.error("there's no instruction `{word}`")
-  var made = Instruction { op: if op is :ret { return_op(routine.kind) } else { op } }
+  if op is :ret { return return_from(routine) }
+  var made = Instruction { op }
   match form {
     :nothing => {}
-    :register => made.a = register(edit statement)
-    :value => (made.c, made.value) = value(plan, edit statement)
+    :register => made.register = register(edit statement)
+    :value => (made.base, made.value) = value(plan, edit statement)
     :register_value => {
-      made.a = register(edit statement)
+      made.register = register(edit statement)
       statement.keyword(",")
-      (made.c, made.value) = value(plan, edit statement)
+      (made.base, made.value) = value(plan, edit statement)
     }
     :two_registers_value => {
-      made.a = register(edit statement)
+      made.register = register(edit statement)
       statement.keyword(",")
-      made.b = source_register(edit statement)
+      made.left = source_register(edit statement)
       statement.keyword(",")
-      (made.c, made.value) = value(plan, edit statement)
+      (made.base, made.value) = value(plan, edit statement)
     }
     :register_address => {
       is_store = op is :store | :storeb
-      made.a = if is_store { source_register(edit statement) } else { register(edit statement) }
+      made.register = if is_store {
+        source_register(edit statement)
+      } else {
+        register(edit statement)
+      }
+
       statement.keyword(",")
       statement.keyword("[")
-      (made.c, made.value) = value(plan, edit statement)
+      (made.base, made.value) = value(plan, edit statement)
       statement.keyword("]")
     }
     :label => made.target = label(routine, edit statement)
     :register_value_label => {
-      made.b = source_register(edit statement)
+      made.left = source_register(edit statement)
       statement.keyword(",")
-      (made.c, made.value) = value(plan, edit statement)
+      (made.base, made.value) = value(plan, edit statement)
       statement.keyword(",")
       made.target = label(routine, edit statement)
     }
@@ -148,6 +143,14 @@ fn instruction(plan: Outline, routine: Routine, edit statement: Statement) -> In
   }
 
   made
+}
+
+fn return_from(routine: Routine) -> Instruction {
+  match routine.kind {
+    :function => Instruction { op: :ret, depth: routine.depth, returns_from: u16(routine.start) }
+    :handler => Instruction { op: :system(:leave) }
+    :task => Instruction { op: :system(:finish) }
+  }
 }
 
 fn eat_register(edit statement: Statement) -> Register? {
@@ -194,7 +197,7 @@ fn constant(plan: Outline, edit statement: Statement) -> u32 {
   name = statement.name("a value")
   match plan.symbols.get(name) else fail statement.error("`{name}` isn't defined") {
     :constant(number) | :address(number) => number
-    :function(pc) => firmware.code_base + u32(pc)
+    :function(pc) => firmware.address_of(pc)
     :task(_) | :handler(_) => fail statement.error("`{name}` can only be started by the controller")
   }
 }
@@ -224,7 +227,7 @@ fn line_set(plan: Outline, edit statement: Statement) -> Lines {
 // its own line contradicts is refused here.
 fn listed_callees(plan: Outline, call: Instruction, edit statement: Statement) -> Set<Pc> {
   starts = function_set(plan, edit statement)
-  is_listed = starts.any(start => firmware.code_base + u32(start) == call.value)
+  is_listed = starts.any(start => firmware.address_of(start) == call.value)
   if not is_listed and not flow.uses_register(call) {
     fail statement.error("this call's value isn't one of the functions that its `to` lists")
   }

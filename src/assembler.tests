@@ -17,11 +17,11 @@ const declarations = """
 fn one(statement: Str) -> Instruction { assemble("{declarations}\ntop: {statement}\nret").code[5] }
 
 test "each form of operand" {
-  expect one("mov r1, -1") == Instruction { op: :mov, a: 1, value: 0xffff_ffff }
-  expect one("add r1, sp, r7") == Instruction { op: :add, a: 1, b: 8, c: 7 }
+  expect one("mov r1, -1") == Instruction { op: :mov, register: 1, value: 0xffff_ffff }
+  expect one("add r1, sp, r7") == Instruction { op: :add, register: 1, left: 8, base: 7 }
   expect one("load r0, [buffer + r2 - eight]")
-    == Instruction { op: :load, a: 0, c: 2, value: 0xffe8 }
-  expect one("blt r3, 0x10, top") == Instruction { op: :blt, b: 3, value: 16, target: 5 }
+    == Instruction { op: :load, register: 0, base: 2, value: 0xffe8 }
+  expect one("blt r3, 0x10, top") == Instruction { op: :blt, left: 3, value: 16, target: 5 }
   expect one("call helper") == Instruction { op: :call, value: 0x0800_0004 }
   expect one("raise high") == Instruction { op: :system(:raise), value: 1 }
   expect one("wake main") == Instruction { op: :system(:wake), value: 0 }

@@ -10,7 +10,7 @@ pub const max_tasks = 16
 pub const max_instructions = 1 << 16
 
 // Code isn't in RAM. The address of an instruction is this plus its position.
-pub const code_base: u32 = 0x0800_0000
+const code_base: u32 = 0x0800_0000
 
 // Entering a handler pushes the return address and r0 to r3.
 pub const saved_registers = 4
@@ -71,22 +71,33 @@ pub type SystemOp =
   | wake
   | halt
 
-// The last operand is register `c` plus `value`, so a register, a number and an address are all
-// read in the same way.
-//
-// A function's first instruction and each of its `ret`s have the `depth` that it promises, or 0 if
-// it promises none. The `target` of such a `ret` is the function's start.
+// In `add r1, r2, r3 + 4`, `register` is r1, `left` is r2, `base` is r3 and `value` is 4. The
+// fields go from small to large, so that it fits in 16 bytes.
 pub data Instruction {
   op: Op,
-  a: Register = zero,
-  b: Register = zero,
-  c: Register = zero,
+  // The register that it assigns, or that a store writes to memory.
+  register: Register = zero,
+  // The register that arithmetic starts from, or that a branch compares.
+  left: Register = zero,
+  // A VALUE is this register plus `value`, so a register, a number and an address are all read in
+  // the same way.
+  base: Register = zero,
   is_function_start: Bool = false,
+  // Whether this is a `call` that's in `Firmware.callees`. It's here for speed, so that a run only
+  // searches that map at the calls that have a `to`.
   has_callees: Bool = false,
+  // On a function's first instruction, the `depth` that it promises, or 0 if it promises none.
+  // For speed, each of its `ret`s has that too, with the function's start in `returns_from`. So a
+  // run can count the call as over without looking up which function it's in.
   depth: u8 = 0,
+  returns_from: u16 = 0,
+  // Where a jump or a branch goes.
   target: u16 = 0,
+  // For `mask` and `unmask` this has the lines, for `raise` the line, and for `wake` the task.
   value: u32 = 0,
 }
+
+pub fn address_of(pc: Pc) -> u32 { code_base + u32(pc) }
 
 // Returns the start of the function that has this address, if one has.
 pub inline fn function_at(code: [Instruction], address: u32) -> Pc? {

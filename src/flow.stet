@@ -1,7 +1,7 @@
 // Says what an instruction can do to the stack and where it can lead, whatever the registers hold.
 import ./firmware { Firmware, Instruction, Op, Pc, word_bytes }
 
-pub fn uses_register(instruction: Instruction) -> Bool { instruction.c != firmware.zero }
+pub fn uses_register(instruction: Instruction) -> Bool { instruction.base != firmware.zero }
 
 pub fn is_return(op: Op) -> Bool { op is :ret | :system(:leave | :finish) }
 

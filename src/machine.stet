@@ -177,7 +177,7 @@ fn Machine.execute(edit self, program: Firmware, op: SystemOp, instruction: Inst
   claim if succeeds { @is_accounted_for(program) }
 
   running = @running()
-  value = @banks[@task][instruction.c] +% instruction.value
+  value = @banks[@task][instruction.base] +% instruction.value
   mask = @threads[running].trail.mask
   match op {
     :enter => @enter()
@@ -186,7 +186,7 @@ fn Machine.execute(edit self, program: Firmware, op: SystemOp, instruction: Inst
     :mask => @set_mask(mask | u16(value))
     :unmask => @set_mask(mask & ~u16(value))
     :setmask => @set_mask(u16.wrap(value))
-    :getmask => @banks[@task][instruction.a] = mask
+    :getmask => @banks[@task][instruction.register] = mask
     :raise => @scheduler.raise(value)
     :sleep => @scheduler.sleep(@stopping_task(), @cycle + value)
     :wait => @scheduler.wait(@stopping_task())
@@ -235,7 +235,7 @@ fn Machine.enter(edit self) {
   top = @nest.last() else panic("only an interrupt reaches `enter`")
   edit thread = @threads[top.thread]
   stack = thread.trail.stack
-  var depth = @board.memory.push(stack, processor.address_of(top.return_to))
+  var depth = @board.memory.push(stack, firmware.address_of(top.return_to))
   for register in reverse 0..firmware.saved_registers {
     depth = @board.memory.push(stack, @banks[@task][register])
   }

@@ -1,7 +1,7 @@
 // Runs the ordinary instructions of one task or handler. This is the hot loop.
 import random { Rng }
 import ./coverage { Coverage }
-import ./firmware { Firmware, Instruction, Pc, code_base, stack_pointer }
+import ./firmware { Firmware, Instruction, Pc, address_of, stack_pointer }
 import ./gauge { Gauge, Trail }
 import ./memory { Fault, Memory }
 import ./pileup
@@ -75,26 +75,26 @@ pub fn run(
     thread.pc = pc
     site = pc
     instruction = code[site]
-    left = registers[instruction.b]
-    value = registers[instruction.c] +% instruction.value
+    left = registers[instruction.left]
+    value = registers[instruction.base] +% instruction.value
     pc += 1
     match instruction.op {
-      :mov => registers[instruction.a] = value
-      :add => registers[instruction.a] = left +% value
-      :sub => registers[instruction.a] = left -% value
-      :mul => registers[instruction.a] = left *% value
-      :div => registers[instruction.a] = left / divisor(value)
-      :rem => registers[instruction.a] = left % divisor(value)
-      :bit_and => registers[instruction.a] = left & value
-      :bit_or => registers[instruction.a] = left | value
-      :bit_xor => registers[instruction.a] = left ^ value
-      :shl => registers[instruction.a] = if value < 32 { left <<% value } else { 0 }
-      :shr => registers[instruction.a] = if value < 32 { left >> value } else { 0 }
-      :load => registers[instruction.a] = ram.load(value)
-      :loadb => registers[instruction.a] = ram.load_byte(value)
-      :store => ram.store(value, registers[instruction.a])
-      :storeb => ram.store_byte(value, u8.wrap(registers[instruction.a]))
-      :input => registers[instruction.a] = u32.wrap(board.inputs.next())
+      :mov => registers[instruction.register] = value
+      :add => registers[instruction.register] = left +% value
+      :sub => registers[instruction.register] = left -% value
+      :mul => registers[instruction.register] = left *% value
+      :div => registers[instruction.register] = left / divisor(value)
+      :rem => registers[instruction.register] = left % divisor(value)
+      :bit_and => registers[instruction.register] = left & value
+      :bit_or => registers[instruction.register] = left | value
+      :bit_xor => registers[instruction.register] = left ^ value
+      :shl => registers[instruction.register] = if value < 32 { left <<% value } else { 0 }
+      :shr => registers[instruction.register] = if value < 32 { left >> value } else { 0 }
+      :load => registers[instruction.register] = ram.load(value)
+      :loadb => registers[instruction.register] = ram.load_byte(value)
+      :store => ram.store(value, registers[instruction.register])
+      :storeb => ram.store_byte(value, u8.wrap(registers[instruction.register]))
+      :input => registers[instruction.register] = u32.wrap(board.inputs.next())
       :jump => pc = instruction.target
       :beq => if left == value { pc = instruction.target }
       :bne => if left != value { pc = instruction.target }
@@ -105,7 +105,7 @@ pub fn run(
         registers[stack_pointer] = ram.stack_pointer(stack)
       }
       :pop => {
-        registers[instruction.a] = ram.pop(stack, trail.frame_start())
+        registers[instruction.register] = ram.pop(stack, trail.frame_start())
         registers[stack_pointer] = ram.stack_pointer(stack)
       }
       :reserve => {
@@ -130,7 +130,7 @@ pub fn run(
       }
       :ret => {
         check_balanced(trail, ram)
-        if instruction.depth > 0 { thread.in_progress[instruction.target] -= 1 }
+        if instruction.depth > 0 { thread.in_progress[instruction.returns_from] -= 1 }
         call = trail.pop_call()
         pc = call.site + 1
         check_return_address(ram.pop(stack, call.depth_before), pc)
@@ -146,8 +146,6 @@ pub fn run(
   thread.pc = pc
   spent
 }
-
-pub fn address_of(pc: Pc) -> u32 { code_base + u32(pc) }
 
 inline fn divisor(value: u32) -> u32 {
   if value == 0 { fail Fault.division_by_zero }
