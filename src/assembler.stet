@@ -216,17 +216,15 @@ fn line_set(plan: Outline, edit statement: Statement) -> Lines {
   }
 
   var set: Lines = 0
-  loop {
-    set |= lines.only(handler_line(plan, edit statement))
-    if statement.peek() is none { return set }
-    _ = statement.eat(",")
-  }
+  for line in statement.list(rest => handler_line(plan, edit rest)) { set |= lines.only(line) }
+
+  set
 }
 
 // A run only checks the promise of a call that it makes, and paths take it on trust. So one that
 // its own line contradicts is refused here.
 fn listed_callees(plan: Outline, call: Instruction, edit statement: Statement) -> Set<Pc> {
-  starts = function_set(plan, edit statement)
+  starts = Set.of(statement.list(rest => function_start(plan, edit rest)))
   is_listed = starts.any(start => firmware.address_of(start) == call.value)
   if not is_listed and not flow.uses_register(call) {
     fail statement.error("this call's value isn't one of the functions that its `to` lists")
@@ -235,17 +233,11 @@ fn listed_callees(plan: Outline, call: Instruction, edit statement: Statement) -
   starts
 }
 
-// FUNCTION...
-fn function_set(plan: Outline, edit statement: Statement) -> Set<Pc> {
-  var starts = Set<Pc>()
-  loop {
-    name = statement.name("a function's name")
-    some(:function(start)) =
-      plan.symbols.get(name) else fail statement.error("`{name}` isn't a function")
-    starts.add(start)
-    if statement.peek() is none { return starts }
-    _ = statement.eat(",")
-  }
+fn function_start(plan: Outline, edit statement: Statement) -> Pc {
+  name = statement.name("a function's name")
+  some(:function(start)) =
+    plan.symbols.get(name) else fail statement.error("`{name}` isn't a function")
+  start
 }
 
 fn handler_line(plan: Outline, edit statement: Statement) -> u32 {

@@ -56,6 +56,9 @@ test problem {
   "call low"                   => "10: `low` can only be started by the controller"
   "top: ret\nfunc f\njump top" => "12: `f` has no label `top`"
   "mask main"                  => "10: `main` isn't an interrupt"
+  "mask main, 4"               => "10: `main` isn't an interrupt"
+  "mask low,"                  => "10: expected an interrupt's name, but found the end of the line"
+  "call r0 to low, 4"          => "10: `low` isn't a function"
   "call r0 to"                 => "10: expected a function's name, but found the end of the line"
   "call r0 to helper 4"        => "10: expected a function's name, but found `4`"
   "call r0 to helper low"      => "10: `low` isn't a function"

@@ -46,13 +46,13 @@ pub fn of(text: Str) -> Outline {
 }
 
 fn Outline.add(edit self, take written: Statement) {
+  if written.has_comma_in_label() { fail written.error("a label can't have a comma") }
+
   // A label can have any name, even one that would begin a declaration.
   if written.is_at_label() { return @add_instruction(written) }
 
   // In a declaration, a comma is as good as a space.
   var statement = written.without_commas()
-  if statement.is_at_label() { fail statement.error("a label can't have a comma") }
-
   if statement.eat("task") {
     @add_task(edit statement)
   } else if statement.eat("interrupt") {

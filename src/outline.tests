@@ -48,6 +48,10 @@ test problem {
   "func a b"                             => "1: expected the end of the line, but found `b`"
   "func a\ndata a 4"                     => "2: `a` is already defined"
   "func a\nx:\nx:"                       => "3: `x` is already defined"
+  "func a\nx, :"                         => "2: a label can't have a comma"
+  "func a\n, data: ret"                  => "2: a label can't have a comma"
+  "func a\n4, :"                         => "0: the firmware has no task"
+  "func, a :"                            => "1: expected the end of the line, but found `:`"
   "func a depth"                         => "1: expected a depth from 1 to 255, but found the end of the line"
   "func a depth 0"                       => "1: expected a depth from 1 to 255, but found `0`"
   "func a depth 256"                     => "1: expected a depth from 1 to 255, but found `256`"

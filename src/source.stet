@@ -78,11 +78,28 @@ pub fn Statement.is_at_label(self) -> Bool {
   @is_at_name() and @words.get(@at + 1) is some(next) and next == ":"
 }
 
+// Whether the line would begin with `NAME:`, but for a comma before its colon.
+pub fn Statement.has_comma_in_label(self) -> Bool {
+  colon = @words.find(":") else return false
+  commas = @words[..colon].count(word => word == ",")
+  commas > 0 and colon == commas + 1 and @without_commas().is_at_name()
+}
+
 // Reads `NAME:`, if that comes next.
 pub fn Statement.label(edit self) -> Text? {
   if not @is_at_label() { return none }
   @at += 2
   @words[@at - 2]
+}
+
+// Reads one item or more, up to the end of the line. There may be a comma between two of them.
+pub fn Statement.list<T, E>(edit self, read_item: fn(edit Statement) -> T fails E) -> List<T> {
+  var items = List<T>()
+  loop {
+    items.push(read_item(edit self))
+    if @peek() is none { return items }
+    _ = @eat(",")
+  }
 }
 
 // Reads a decimal number, or a hexadecimal one that begins with 0x.
