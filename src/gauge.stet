@@ -2,6 +2,7 @@
 //
 // A depth is counted in bytes from the top of a stack. A peak's bytes are only those of its own
 // task or handler, without whatever that interrupted.
+import ./depths { Depths }
 import ./firmware { Context, Firmware, Pc }
 import ./lines { Lines }
 
@@ -26,17 +27,13 @@ pub type Gauge {
   link_ids: Map<Link, LinkId> = Map(),
   sweeps: Size = 0,
   links_kept: Size = 0,  // How many the last sweep left.
-  code_size: Size,
-  // A row for each stack, which has each instruction's deepest depth, or `not_run`.
-  deepest: List<i32>,
+  pub readonly depths: Depths,
 }
   claim every at, link in @links { comes_before(link.caller, at) }
   claim every peak in @peaks { comes_before(peak.call, @links.size) }
   claim every link, id in @link_ids { Int(id) < @links.size and @links[id] == link }
   claim every method { @extends(old self) }
   claim every pub method { @follows(old self) }
-
-const not_run: i32 = -1
 
 // A call that's in progress. `link` is set once a peak has needed it.
 pub data Call { site: Pc, depth_before: u32, link: LinkId? = none }
@@ -53,10 +50,7 @@ pub type Trail {
   peak_by_mask: Map<Lines, Size>,
 }
 
-pub fn Gauge.new(program: Firmware) -> Gauge {
-  code_size = program.code.size
-  Gauge { code_size, deepest: List.filled(program.stacks.size * code_size, not_run) }
-}
+pub fn Gauge.new(program: Firmware) -> Gauge { Gauge { depths: Depths(program) } }
 
 pub fn bytes_on_entry(context: Context) -> u32 {
   if context is :handler(_) { firmware.entry_bytes } else { 0 }
@@ -111,8 +105,7 @@ pub inline fn Gauge.note_growth(edit self, edit trail: Trail, site: Pc, pc: Pc, 
 
   claim @keeps_other_peaks(old self, trail)
 
-  edit deepest = @deepest[trail.stack * @code_size + site]
-  if i32(depth) > deepest { deepest = i32(depth) }
+  @depths.note(trail.stack, site, depth)
   if depth - trail.base > @peaks[trail.peak].bytes { @record_peak(edit trail, pc, depth) }
 }
 
@@ -277,11 +270,6 @@ pub fn Gauge.frames(self, peak: Peak) -> List<Frame> {
 
   frames.reverse()
   frames
-}
-
-// Returns the greatest depth to which this instruction grew this stack, or none if it never did.
-pub fn Gauge.deepest_at(self, stack: Size, pc: Pc) -> u32? {
-  u32.of(@deepest[stack * @code_size + pc])
 }
 
 // The rest of this file has the terms that the claims use.

@@ -28,8 +28,8 @@ test "a peak keeps its calls after they've returned" {
 
   gauge.note_growth(edit trail, 8, 8, 32)
   expect gauge.listing(0) == [(2, 8), (8, 24)]
-  expect gauge.deepest_at(0, 6) == 28 and gauge.deepest_at(0, 7) is none
-  expect gauge.deepest_at(0, 8) == 32 and gauge.deepest_at(1, 8) is none
+  expect gauge.depths.deepest_at(0, 6) == 28 and gauge.depths.deepest_at(0, 7) is none
+  expect gauge.depths.deepest_at(0, 8) == 32 and gauge.depths.deepest_at(1, 8) is none
 }
 
 test "each mask has its own peak, and unmasking at depth counts" {
@@ -45,7 +45,7 @@ test "a handler's peak leaves out what it interrupted" {
   var gauge = new_gauge(), trail = gauge.track(:handler(0), 4)
   trail.start(1, 100)
   gauge.call(edit trail, 5, 7, 120)
-  expect gauge.peaks[0].bytes == 24 and gauge.deepest_at(1, 5) == 124
+  expect gauge.peaks[0].bytes == 24 and gauge.depths.deepest_at(1, 5) == 124
   expect gauge.listing(0) == [(none, 20), (5, 0), (7, 4)]
 }
 

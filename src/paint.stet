@@ -19,20 +19,20 @@ pub fn read(program: Firmware, board: Board, stack: Size, fill: u8) -> Reading {
 
   // Each instruction that the gauge saw go beyond the paint is named, and no other.
   claim every pc in 0..program.code.size {
-    if board.gauge.deepest_at(stack, pc) is some(depth) and depth > result.painted {
+    if board.gauge.depths.deepest_at(stack, pc) is some(depth) and depth > result.painted {
       any spot in result.blind_spots { spot.pc == pc and spot.depth == depth }
     }
   }
 
   claim every spot in result.blind_spots {
-    spot.depth > result.painted and board.gauge.deepest_at(stack, spot.pc) == spot.depth
+    spot.depth > result.painted and board.gauge.depths.deepest_at(stack, spot.pc) == spot.depth
   }
 
   written = board.memory.written(stack)
   painted = painted_depth(written, fill)
   var blind_spots = List<BlindSpot>()
   for pc in 0..program.code.size {
-    if board.gauge.deepest_at(stack, pc) is some(depth) and depth > painted {
+    if board.gauge.depths.deepest_at(stack, pc) is some(depth) and depth > painted {
       cause: Cause = if depth > written.size { :never_written } else { :equals_fill }
       blind_spots.push(BlindSpot { pc, depth, cause })
     }

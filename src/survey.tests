@@ -130,8 +130,10 @@ test "whenever a run ends, what never ran is what had nothing measured" (seed: u
     found = of(program, Settings { cycles }, :margin(0))
     unmeasured = program.contexts().filter(context => {
       reserve = program.entry(context) + if context is :handler(_) { 1 } else { 0 }
-      depths =
-        List.filled_by(program.stacks.size, stack => found.measured.deepest_at(stack, reserve))
+      depths = List.filled_by(
+        program.stacks.size,
+        stack => found.measured.depths.deepest_at(stack, reserve),
+      )
       depths.all(depth => depth is none)
     })
 
