@@ -57,7 +57,7 @@ test "peaks with the same calls share them" {
     _ = trail.pop_call()
   }
 
-  expect gauge.listing(0) == [(1, 0), (5, 16)] and gauge.links.size == 1
+  expect gauge.listing(0) == [(1, 0), (5, 16)] and gauge.chains.link_count() == 1
 }
 
 test "a recursion that goes deeper each time, by either of two calls, keeps few of them" {
@@ -69,7 +69,7 @@ test "a recursion that goes deeper each time, by either of two calls, keeps few 
     """
   gauge = machine.run(shorthand.assemble(text), Settings {}).board.gauge
   expect gauge.peaks.map(peak => peak.bytes) == [1024] and gauge.listing(0).size == 257
-  expect gauge.links.size <= 4 * 256
+  expect gauge.chains.link_count() <= 4 * 256
 }
 
 // Three tasks take turns to return from some calls and make others, which tend to go deeper. Any of
@@ -94,7 +94,7 @@ test "memory is bounded by the peaks, whose frames stay right, as calls come and
     if own.size > most.size { most = copy own }
 
     // A call takes at least 4 bytes.
-    expect gauge.links.size <= gauge.peaks.sum(peak => 1 + 3 * (peak.bytes / 4))
+    expect gauge.chains.link_count() <= gauge.peaks.sum(peak => 1 + 3 * (peak.bytes / 4))
     for peak in gauge.peaks {
       expect gauge.frames(peak).filter_map(frame => frame.pc)[..peak.bytes / 4]
         == (highest.get((peak.context, peak.mask)) else [])

@@ -1,8 +1,9 @@
 // The whole controller: switches between tasks and handlers, and runs the system instructions.
 import ./firmware { Context, Firmware, Instruction, Pc, SystemOp }
-import ./gauge { Peak, Trail }
+import ./gauge { Trail }
 import ./lines { Level, Line, Lines }
 import ./memory { Fault }
+import ./peak { Peak }
 import ./pileup
 import ./processor { Board, Registers, Thread }
 import ./scheduler { Scheduler }

@@ -1,12 +1,12 @@
 // Compares what the modules work out with the plain controller and search, on generated firmware.
 // comparison.tests does that for what the command prints.
 import ./assembler
-import ./gauge { Peak }
 import ./generated
 import ./listing
 import ./machine { Settings }
 import ./paint
 import ./paths
+import ./peak { Peak }
 import ./plain { PlainFrame }
 import ./plain_paths
 import ./shorthand

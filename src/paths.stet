@@ -10,10 +10,10 @@
 import graph { Graph }
 import ./firmware { Context, Firmware, Instruction, Pc, word_bytes }
 import ./flow
-import ./gauge { Frame, Peak }
 import ./lines { Lines }
 import ./obstacles { Obstacles }
 import ./ordering
+import ./peak { Frame, Peak, bytes_on_entry }
 
 // What's worked out about each instruction beforehand. `changeable` has the lines that can be
 // masked or unmasked from there until its routine returns.
@@ -50,7 +50,7 @@ pub fn of(program: Firmware) -> Paths {
   for context in program.contexts() {
     if paths.obstacles.obstructed.has(context) { continue }
     entry = Entry { start: program.entry(context), mask: 0 }
-    paths.summarize(program, layout, Walk(entry, gauge.bytes_on_entry(context)), edit summaries)
+    paths.summarize(program, layout, Walk(entry, bytes_on_entry(context)), edit summaries)
     paths.choose_peaks(context, program.maskable(context), summaries[entry])
   }
 
@@ -95,7 +95,7 @@ fn Paths.choose_peaks(edit self, context: Context, maskable: Lines, summary: Sum
 pub fn Paths.frames(self, peak: Peak) -> List<Frame> {
   claim result.sum(frame => frame.bytes) == peak.bytes
 
-  saved = gauge.bytes_on_entry(peak.context)
+  saved = bytes_on_entry(peak.context)
   var frames = List<Frame>(), bytes_left = peak.bytes - saved
   if saved > 0 { frames.push(Frame { pc: none, bytes: saved }) }
 

@@ -1,7 +1,8 @@
 // Says which peaks can be on a stack together. Only claims use this.
 import ./firmware { Firmware }
-import ./gauge { Gauge, Peak }
+import ./gauge { Gauge }
 import ./lines { Line }
+import ./peak { Peak }
 
 // A handler can interrupt a peak if it outranks it, and isn't masked by it.
 pub spec fn lets_in(program: Firmware, peak: Peak, line: Line) -> Bool {

@@ -1,11 +1,11 @@
 // Writes a survey out as text.
 import unicode { Align }
 import ./firmware { Context, Firmware, Pc }
-import ./gauge { Frame, Peak }
 import ./lines
 import ./machine { Settings }
 import ./obstacles { Obstacle }
 import ./paths { Paths }
+import ./peak { Frame, Peak }
 import ./sizing { Bound }
 import ./survey { Skipped, StackSurvey, Survey }
 

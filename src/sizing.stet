@@ -1,10 +1,10 @@
 // Works out each stack's worst case from the observed peaks, and its bound from the peaks on all
 // paths, and suggests a size for it.
 import ./firmware { Context, Firmware, word_bytes }
-import ./gauge { Peak }
 import ./lines { Lines }
 import ./nesting { Layer, Nesting }
 import ./paths { Paths }
+import ./peak { Peak }
 import ./pileup
 import ./processor { Board }
 import ./sharing { Ram }
