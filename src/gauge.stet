@@ -121,6 +121,8 @@ fn Gauge.record_peak(edit self, edit trail: Trail, pc: Pc, depth: u32) {
 // Returns the frames behind one of this gauge's peaks, outermost first. A function's includes its
 // return address.
 pub fn Gauge.frames(self, peak: Peak) -> List<Frame> {
+  proved require @peaks.has(peak)
+
   claim result.sum(frame => frame.bytes) == peak.bytes
   claim @peaks.find(peak) is some(at) and are_frames_of(result, peak, @openings(at))
 

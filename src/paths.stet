@@ -91,8 +91,10 @@ fn Paths.choose_peaks(edit self, context: Context, maskable: Lines, summary: Sum
   }
 }
 
-// Returns the frames behind one of the peaks, as a run of its path would give them.
+// Returns the frames behind one of these peaks, as a run of its path would give them.
 pub fn Paths.frames(self, peak: Peak) -> List<Frame> {
+  proved require @peaks.has(peak)
+
   claim result.sum(frame => frame.bytes) == peak.bytes
 
   saved = bytes_on_entry(peak.context)

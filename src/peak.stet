@@ -1,5 +1,6 @@
 // A peak, and the frames behind it. The gauge measures peaks in a run, and paths.stet finds them on
 // paths. Each of those keeps the calls behind its own peaks, and has a `frames` that lists them.
+// Its callers have to prove that the peak is one of its own.
 import ./firmware { Context, Pc }
 import ./lines { Lines }
 

@@ -10,6 +10,8 @@ import ./sizing { Bound }
 import ./survey { Skipped, StackSurvey, Survey }
 
 pub fn text(program: Firmware, settings: Settings, found: Survey) -> Text {
+  proved require found.has_peaks_of_its_nests()
+
   heading = "Ran {found.cycles.with_commas()} cycles with seed {settings.seed} and fill 0x{settings.fill.hex(2)}. Sizes are in bytes.\n"
   sections: List<Text> = [
     heading,
@@ -20,7 +22,7 @@ pub fn text(program: Firmware, settings: Settings, found: Survey) -> Text {
       listed_peaks(program, found)
         .map(peak => peak_frames(program, peak, found.measured.frames(peak))),
     ),
-    if found.all_paths is some(all_paths) { bound_sections(program, found, all_paths) } else { "" },
+    bound_sections(program, found),
     section(
       "WHERE PAINT FALLS SHORT",
       found.stacks.filter_map(stack => paint_gaps(program, stack)),
@@ -124,6 +126,10 @@ fn nest_rows(program: Firmware, nest: [Peak]) -> Text {
 
 // Each task's and handler's highest peak, and any other of its peaks that's in a worst case.
 fn listed_peaks(program: Firmware, found: Survey) -> List<Peak> {
+  proved require found.has_peaks_of_its_nests()
+
+  claim every peak in result { found.measured.peaks.has(peak) }
+
   var listed = List<Peak>()
   for context in program.contexts() {
     own = found.measured.peaks.filter(peak => peak.context == context)
@@ -156,9 +162,14 @@ fn place_of(program: Firmware, pc: Pc) -> Text {
   "{origin.routine}, line {origin.line}"
 }
 
-fn bound_sections(program: Firmware, found: Survey, all_paths: Paths) -> Text {
+fn bound_sections(program: Firmware, found: Survey) -> Text {
+  proved require found.has_peaks_of_its_nests()
+
+  all_paths = found.all_paths else return ""
   var nests = List<Text>(), mentioned = List<Peak>()
   for stack in found.stacks {
+    invariant every peak in mentioned { all_paths.peaks.has(peak) }
+
     if stack.estimate.bound is :known(nest, bytes) and bytes > stack.estimate.worst {
       nests.push("{stack.name}: {bytes} bytes\n{nest_rows(program, nest)}")
       for peak in nest { mentioned.push_unique(peak) }

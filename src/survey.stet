@@ -44,6 +44,16 @@ pub spec fn Survey.is_of(self, program: Firmware, policy: Policy, seeks_bounds: 
     }
 }
 
+// Whether each worst case is made of the run's peaks, and each bound of the paths' peaks.
+pub spec fn Survey.has_peaks_of_its_nests(self) -> Bool {
+  every stack in @stacks {
+    (every peak in stack.estimate.nest { @measured.peaks.has(peak) })
+      and if stack.estimate.bound is :known(nest, _) {
+        @all_paths is some(found) and every peak in nest { found.peaks.has(peak) }
+      }
+  }
+}
+
 spec fn are_skips_of(listed: [Skipped], program: Firmware, threads: [Thread]) -> Bool {
   listed.size == threads.size and every at, thread in threads {
     listed[at].context == thread.trail.context and every pc: Pc {
