@@ -8,7 +8,7 @@ import ./main { with_tool }
 import ./memory { Fault }
 import ./plain { Plain }
 import ./plain_report { Options }
-import ./sizing { Percent }
+import ./policy { Percent }
 import ./winding
 
 fn number(word: Str?) -> Int { word?.to_int() else panic("the report has a number there") }

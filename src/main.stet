@@ -6,9 +6,9 @@ import system
 import ./assembler
 import ./firmware { Firmware }
 import ./machine { Crash, Cycles, Settings }
+import ./policy { Percent, Policy, Shortage }
 import ./report
 import ./sharing { Ram }
-import ./sizing { Percent, Policy, Shortage }
 import ./source { SourceError }
 import ./survey
 

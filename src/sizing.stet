@@ -1,21 +1,13 @@
 // Works out each stack's worst case from the observed peaks, and its bound from the peaks on all
 // paths, and suggests a size for it.
-import ./firmware { Context, Firmware, word_bytes }
+import ./firmware { Context, Firmware }
 import ./lines { Lines }
 import ./nesting { Layer, Nesting }
 import ./paths { Paths }
 import ./peak { Peak }
 import ./pileup
+import ./policy { Policy }
 import ./processor { Board }
-import ./sharing { Ram }
-
-pub type Percent = Int where 0 <= it <= 1000
-
-// How needs become suggested sizes: each gets a margin, or they share a fixed amount of RAM.
-pub type Policy = margin(Percent) | ram(Ram)
-
-// There's less RAM than the stacks need in all, which is `needed`.
-pub data Shortage { needed: Int }
 
 // A bound is the deepest nest of the peaks on all paths, lowest first.
 pub type Bound = not_sought | obstructed | known(nest: List<Peak>, bytes: Size)
@@ -32,10 +24,6 @@ pub type Estimate {
   claim @reached <= @worst <= @suggested
   claim if @bound is :known(_, bytes) { @worst <= bytes <= @suggested }
 
-fn Estimate.need(self) -> Size {
-  if @bound is :known(_, bytes) { bytes } else { @worst }
-}
-
 // Returns an estimate for each stack. Bounds are only sought if the paths are given.
 pub fn estimates(
   program: Firmware,
@@ -46,8 +34,9 @@ pub fn estimates(
   proved require board.is_explained(program)
 
   claim if policy is :margin(_) { succeeds }
+  claim if fails { Policy.sizes failed }
   claim if succeeds {
-    result.size == program.stacks.size and follow(result, policy)
+    result.size == program.stacks.size and are_sized_by(result, policy)
   }
 
   claim if succeeds {
@@ -59,81 +48,48 @@ pub fn estimates(
   }
 
   piles = piles_of(program, board.gauge.peaks)
+  nests = List.filled_by(
+    program.stacks.size,
+    stack => worst_nest(program, board.gauge.peaks, piles, stack),
+  )
+  worst = nests.map(nest => u32(nest.sum(peak => Int(peak.bytes))))
   stack_bounds = bounds(program, all_paths)
-  bare = List.filled_by(program.stacks.size, stack => {
-    nest = worst_nest(program, board.gauge.peaks, piles, stack)
+  sizes = policy.sizes(List.filled_by(nests.size, stack => need(worst[stack], stack_bounds[stack])))
+  List.filled_by(nests.size, stack => {
     reached = board.memory.reached(stack)
-    proof pileup.worst_is_enough(program, board.gauge.peaks, stack, nest, reached)
-    Estimate(nest, reached, stack_bounds[stack])
+    proof pileup.worst_is_enough(program, board.gauge.peaks, stack, nests[stack], reached)
+    Estimate {
+      nest: nests[stack],
+      reached,
+      worst: worst[stack],
+      bound: stack_bounds[stack],
+      suggested: sizes[stack],
+    }
   })
-
-  with_policy(bare, policy)
 }
 
-// This suggests just what the stack needs.
-fn Estimate.new(nest: [Peak], reached: u32, bound: Bound) -> Estimate {
-  proved require reached <= nest.sum(peak => peak.bytes)
+fn need(worst: u32, bound: Bound) -> Size {
+  claim result == need_of(worst, bound) and result >= worst
 
-  claim result.nest == nest and result.reached == reached and result.bound == bound
-
-  worst = u32(nest.sum(peak => Int(peak.bytes)))
-  needed = if bound is :known(_, bytes) { bytes } else { worst }
-  if needed < worst {
+  :known(_, bytes) = bound else return worst
+  if bytes < worst {
     panic("a run takes one of the paths, so its worst case is within the bound")
   }
 
-  Estimate { nest, reached, worst, bound, suggested: needed }
+  bytes
 }
 
-fn with_policy(bare: [Estimate], policy: Policy) -> List<Estimate> {
-  claim if succeeds { result.size == bare.size and follow(result, policy) }
-  claim if succeeds {
-    every stack, estimate in result {
-      estimate.nest == bare[stack].nest
-        and estimate.reached == bare[stack].reached
-        and estimate.bound == bare[stack].bound
-    }
-  }
-
-  // Too little RAM is refused, and nothing else is.
-  claim fails == (policy is :ram(ram) and ram < needs_of(bare).sum())
-  claim if fails Shortage(shortage) { shortage.needed == needs_of(bare).sum() }
-
-  needs = bare.map(estimate => estimate.need())
-  sizes = match policy {
-    :margin(margin) => needs.map(need => with_margin(need, margin))
-    :ram(ram) if ram < needs.sum() => fail Shortage { needed: needs.sum() }
-    :ram(ram) => sharing.shares(ram, needs)
-  }
-
-  List.filled_by(bare.size, stack => Estimate { ..bare[stack], suggested: sizes[stack] })
-}
-
-// Whether the suggested sizes are the needs plus the margin, or their shares of the RAM.
-pub spec fn follow(found: [Estimate], policy: Policy) -> Bool {
-  needs = needs_of(found)
-  match policy {
-    :margin(margin) => every stack, estimate in found {
-      has_margin(needs[stack], margin, estimate.suggested)
-    }
-    :ram(ram) => sharing.are_shares(found.map(estimate => estimate.suggested), ram, needs)
-  }
+// Whether the suggested sizes are those that the policy gives for the stacks' needs.
+pub spec fn are_sized_by(found: [Estimate], policy: Policy) -> Bool {
+  policy.suggests(
+    found.map(estimate => estimate.suggested),
+    found.map(estimate => need_of(estimate.worst, estimate.bound)),
+  )
 }
 
 // A stack needs its bound, or with no bound, its worst case.
-spec fn needs_of(found: [Estimate]) -> [Size] {
-  found.map(estimate => if estimate.bound is :known(_, bytes) { bytes } else { estimate.worst })
-}
-
-// Whether `size` is the smallest whole number of words that has the margin.
-spec fn has_margin(bytes: Int, margin: Int, size: Int) -> Bool {
-  size % 4 == 0 and (size - 4) * 100 < bytes * (100 + margin) <= size * 100
-}
-
-fn with_margin(bytes: Size, margin: Percent) -> Int {
-  claim has_margin(bytes, margin, result)
-
-  (bytes * (100 + margin)).ceil_div(100).round_up(word_bytes)
+spec fn need_of(worst: u32, bound: Bound) -> Size {
+  if bound is :known(_, bytes) { bytes } else { worst }
 }
 
 // Whether a stack has the bound that these paths give it. It has none just when something that's

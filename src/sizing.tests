@@ -101,10 +101,3 @@ test "no run has a worst case above the bound" (firmware_seed: u64, seed: u64) {
     if all_bounds[stack] is :known(_, bytes) { expect estimate.worst <= bytes }
   }
 }
-
-test with_margin {
-  100, 0  => 100
-  100, 1  => 104
-  100, 20 => 120
-  0, 1000 => 0
-}

@@ -5,8 +5,9 @@ import ./machine { Settings }
 import ./paint { Reading }
 import ./paths { Paths }
 import ./pileup
+import ./policy { Policy }
 import ./processor { Thread }
-import ./sizing { Estimate, Policy }
+import ./sizing { Estimate }
 
 pub type Fit = overflowed | can_overflow | may_overflow | short_of_margin | fits
 
@@ -35,7 +36,7 @@ pub data Survey {
 pub spec fn Survey.is_of(self, program: Firmware, policy: Policy, seeks_bounds: Bool) -> Bool {
   (@all_paths is not none) == seeks_bounds
     and @stacks.size == program.stacks.size
-    and sizing.follow(@stacks.map(stack => stack.estimate), policy)
+    and sizing.are_sized_by(@stacks.map(stack => stack.estimate), policy)
     and every number, stack in @stacks {
       stack.name == program.stacks[number].name
         and stack.declared == program.stacks[number].declared

@@ -1,8 +1,8 @@
 import random
 import ./assembler
 import ./plain
+import ./policy { Percent }
 import ./shorthand
-import ./sizing { Percent }
 
 fn surveyed(text: Str) -> Survey {
   of(shorthand.assemble(text), Settings { cycles: 200 }, :margin(10))
