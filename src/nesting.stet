@@ -1,201 +1,180 @@
-// Combines peaks that were observed separately into the deepest nest that could happen.
+// Finds the deepest nest of some peaks on each stack. pileup.stet says what a nest is.
+//
+// Which handlers can still come in depends only on the set of lines that are blocked beneath them.
+// So the deepest nest of handlers is worked out once for each such set, and all stacks share those.
+import ./firmware { Firmware }
 import ./lines { Line, Lines, Priorities }
+import ./peak { Peak }
+import ./pileup
 
-// A handler's deepest use of the stack while it had one set of lines masked.
-pub data Layer { line: Line, mask: Lines, bytes: Size }
+part proofs/nesting
 
-// Whether these layers, lowest first, can all be on the stack above a task with this mask. Each has
-// to outrank all that are below it, and none of those may have masked it.
-pub spec fn is_possible(priorities: [u8], mask: Lines, pile: [Layer]) -> Bool {
-  (every layer in pile {
-    layer.line < priorities.size and not lines.has(mask, layer.line)
-  })
-    and every upper in 0..pile.size {
-      every lower in 0..upper {
-        priorities[pile[upper].line] > priorities[pile[lower].line]
-          and not lines.has(pile[lower].mask, pile[upper].line)
-      }
-    }
-}
-
-// A layer, with every line that can't interrupt it, whether by mask or by priority.
-data Step { line: Line, blocks: Lines, bytes: Size }
-
-// The deepest pile under one set of blocked lines. `step` is the position of its lowest layer.
-data Best { bytes: Int, step: Size? }
-
-// The deepest pile of handlers that fits on top of a task, for each set of lines that it may mask.
 pub type Nesting {
-  pub readonly priorities: Priorities,
-  pub readonly layers: List<Layer>,
-  steps: List<Step>,
-  best: List<Best>,
+  pub readonly program: read Firmware,
+  pub readonly peaks: [Peak],
+  handler_peaks: List<Peak>,
+  candidates: List<Candidate>,  // One for each of `handler_peaks`.
+  best: List<Best>,             // One for each set of blocked lines.
 }
-  claim @best.size == lines.first(@priorities.size) + 1
-  claim @steps.size == @layers.size
-  claim every at in 0..@steps.size { is_step_of(@priorities, @layers[at], @steps[at]) }
-  claim every blocked in 0..@best.size { is_best(@steps, @best, u16(blocked), @best[blocked]) }
+  claim @program.handlers.size <= lines.max_lines
+  claim every peak in @handler_peaks { @peaks.has(peak) }
+  claim every peak in @peaks { peak.context is :task(_) or @handler_peaks.has(peak) }
+  claim @candidates.size == @handler_peaks.size
+  claim every at, peak in @handler_peaks { is_candidate_of(@program, peak, @candidates[at]) }
+  claim @best.size == lines.first(@program.handlers.size) + 1
+  claim every blocked in 0..@best.size { is_best(@candidates, @best, u16(blocked), @best[blocked]) }
 
-spec fn is_step_of(priorities: [u8], layer: Layer, step: Step) -> Bool {
-  step.line == layer.line
-    and step.bytes == layer.bytes
-    and layer.line < priorities.size
-    and priorities.size <= lines.max_lines
-    and step.blocks <= lines.first(priorities.size)
-    and every line in 0..priorities.size {
-      lines.has(step.blocks, line)
-        == (lines.has(layer.mask, line) or priorities[line] <= priorities[layer.line])
-    }
+// What the search needs of a handler's peak. `blocks` has each line that can't interrupt it,
+// whether by mask or by priority. It's worked out beforehand for speed, as it's read for up to
+// 65,536 sets.
+data Candidate { line: Line, blocks: Lines, bytes: Size }
+
+// The deepest nest of handlers while one set of lines is blocked. `lowest` is the position of the
+// candidate that it begins with.
+data Best { bytes: Int, lowest: Size? }
+
+pub fn Nesting.new(program: Firmware, peaks: [Peak]) -> Nesting {
+  claim identical(result.program, program) and result.peaks == peaks
+
+  priorities = program.priorities()
+  handler_peaks = peaks.filter(peak => peak.context is :handler(_))
+  candidates = handler_peaks.map(peak => candidate_of(priorities, peak))
+  best = best_nests(candidates, lines.first(priorities.size))
+  Nesting { program, peaks, handler_peaks, candidates, best }
 }
 
-spec fn bytes_with(best: [Best], blocked: Lines, step: Step) -> Int {
-  if (blocked | step.blocks) < best.size {
-    step.bytes + best[blocked | step.blocks].bytes
-  } else {
-    0
+// Returns the peaks of the deepest nest on a stack, lowest first.
+pub fn Nesting.worst_nest(self, stack: Size) -> List<Peak> {
+  claim pileup.is_worst(@program, @peaks, stack, result)
+
+  if stack >= @program.tasks.size { return @worst_of_handlers(stack) }
+  own = @peaks.filter(peak => peak.context == :task(stack))
+  if @program.interrupt_stack() is not none {
+    return [own.max_by(peak => peak.bytes) else panic("every task has a peak")]
   }
-}
 
-spec fn is_best(steps: [Step], best: [Best], blocked: Lines, found: Best) -> Bool {
-  found.bytes >= 0
-    and (every step in steps {
-      lines.has(blocked, step.line) or bytes_with(best, blocked, step) <= found.bytes
-    })
-    and if found.step is some(at) {
-      at < steps.size
-        and not lines.has(blocked, steps[at].line)
-        and found.bytes == bytes_with(best, blocked, steps[at])
-    } else {
-      found.bytes == 0
+  lowest = @most_exposed(own)
+  nest = [lowest] + @deepest_above(lowest.mask)
+  prove pileup.is_possible(@program, @peaks, stack, nest)
+  prove every other: List<Peak> {
+    if pileup.is_possible(@program, @peaks, stack, other) {
+      other.sum(peak => peak.bytes) <= nest.sum(peak => peak.bytes)
     }
+  } by {
+    prove own.has(other[0])
+    none_is_deeper(self, other[0].mask, other[1..])
+  }
+
+  nest
 }
 
-pub fn Nesting.new(priorities: Priorities, layers: [Layer]) -> Nesting {
-  require layers.all(layer => {
-    layer.line < priorities.size and layer.mask <= lines.first(priorities.size)
-  })
+// Every task starts with nothing masked, so no task's mask can spare a shared stack.
+fn Nesting.worst_of_handlers(self, stack: Size) -> List<Peak> {
+  proved require stack >= @program.tasks.size
 
-  claim result.priorities == priorities and result.layers == layers
+  claim pileup.is_worst(@program, @peaks, stack, result)
 
-  steps = layers.map(layer => step_of(priorities, layer))
-  Nesting { priorities, layers, steps, best: best_piles(steps, lines.first(priorities.size)) }
+  nest = @deepest_above(0)
+  prove every other: List<Peak> {
+    if pileup.is_possible(@program, @peaks, stack, other) {
+      other.sum(peak => peak.bytes) <= nest.sum(peak => peak.bytes)
+    }
+  } by {
+    none_is_deeper(self, 0, other)
+  }
+
+  nest
 }
 
-fn step_of(priorities: Priorities, layer: Layer) -> Step {
-  require layer.line < priorities.size, layer.mask <= lines.first(priorities.size)
+// Returns the task's peak that's deepest once handlers have nested on it.
+fn Nesting.most_exposed(self, own: [Peak]) -> Peak {
+  claim own.has(result)
+  claim every peak in own {
+    peak.mask < @best.size and @exposure(peak) <= @exposure(result)
+  }
 
-  claim is_step_of(priorities, layer, result)
-
-  outranked = lines.up_to(priorities, priorities[layer.line])
-  Step { line: layer.line, blocks: layer.mask | outranked, bytes: layer.bytes }
+  own.max_by(peak => @exposure(peak)) else panic("every task has a peak")
 }
 
-// A step blocks its own line, so it leads to a larger set, whose answer is already known.
-fn best_piles(steps: [Step], all: Lines) -> List<Best> {
-  proved require every step in steps { lines.has(step.blocks, step.line) }
+fn Nesting.exposure(self, peak: Peak) -> Int { peak.bytes + @best[peak.mask].bytes }
+
+// Returns the deepest nest of handlers on top of a task with this mask, lowest first.
+fn Nesting.deepest_above(self, mask: Lines) -> List<Peak> {
+  require mask < @best.size
+
+  claim @fits_above(mask, result)
+  claim result.sum(peak => peak.bytes) == @best[mask].bytes
+
+  var nest = List<Peak>(), blocked = mask
+  while @best[blocked].lowest is some(at) {
+    invariant @fits_above(mask, nest)
+    invariant nest.sum(peak => peak.bytes) + @best[blocked].bytes == @best[mask].bytes
+    invariant every line in 0..@program.handlers.size {
+      lines.has(blocked, line)
+        or (not lines.has(mask, line)
+          and every peak in nest { pileup.lets_in(@program, peak, line) })
+    }
+
+    proof lines.union_stays_within(blocked, @candidates[at].blocks, @program.handlers.size)
+    nest.push(@handler_peaks[at])
+    blocked |= @candidates[at].blocks
+  }
+
+  nest
+}
+
+fn candidate_of(priorities: Priorities, peak: Peak) -> Candidate {
+  require peak.mask <= lines.first(priorities.size)
+
+  claim peak.context is :handler(own)
+    and own < priorities.size
+    and result.line == own
+    and result.bytes == peak.bytes
+    and result.blocks <= lines.first(priorities.size)
+    and every line in 0..priorities.size {
+      lines.has(result.blocks, line)
+        == (lines.has(peak.mask, line) or priorities[line] <= priorities[own])
+    }
+
+  :handler(line) = peak.context else panic("only a handler's peak is a candidate")
+  outranked = lines.up_to(priorities, priorities[line])
+  Candidate { line, blocks: peak.mask | outranked, bytes: peak.bytes }
+}
+
+// A candidate blocks its own line, so it leads to a larger set, whose answer is already known.
+fn best_nests(candidates: [Candidate], all: Lines) -> List<Best> {
+  proved require every candidate in candidates { lines.has(candidate.blocks, candidate.line) }
 
   claim result.size == all + 1
-  claim every blocked in 0..result.size { is_best(steps, result, u16(blocked), result[blocked]) }
+  claim every blocked in 0..result.size {
+    is_best(candidates, result, u16(blocked), result[blocked])
+  }
 
-  var best = List.filled(Int(all) + 1, Best { bytes: 0, step: none })
+  var best = List.filled(Int(all) + 1, Best { bytes: 0, lowest: none })
   for blocked in reverse 0..Int(all) + 1 {
     // The larger sets already have their answers.
-    invariant every done in blocked..best.size { is_best(steps, best, u16(done), best[done]) }
+    invariant every done in blocked..best.size { is_best(candidates, best, u16(done), best[done]) }
 
     spec before = best
-    found = best_step(steps, best, u16(blocked))
+    found = best_candidate(candidates, best, u16(blocked))
     best[blocked] = found
-    prove every done in blocked..best.size { is_best(steps, best, u16(done), best[done]) } by {
-      stays_best(steps, before, best, u16(blocked), u16(done), best[done])
+    prove every done in blocked..best.size { is_best(candidates, best, u16(done), best[done]) } by {
+      stays_best(candidates, before, best, u16(blocked), u16(done), best[done])
     }
   }
 
   best
 }
 
-// Whether an answer is the best depends only on the answers for larger sets.
-proof fn stays_best(
-  steps: [Step],
-  before: [Best],
-  after: [Best],
-  changed: Lines,
-  blocked: Lines,
-  found: Best,
-) {
-  require every step in steps { lines.has(step.blocks, step.line) }
-  require before.size == after.size, changed <= blocked
-  require every set in changed + 1..after.size { after[set] == before[set] }
-  require is_best(steps, before, blocked, found)
+fn best_candidate(candidates: [Candidate], best: [Best], blocked: Lines) -> Best {
+  claim is_best(candidates, best, blocked, result)
 
-  claim is_best(steps, after, blocked, found)
-
-  prove every step in steps {
-    lines.has(blocked, step.line)
-      or bytes_with(after, blocked, step) == bytes_with(before, blocked, step)
-  }
-}
-
-fn best_step(steps: [Step], best: [Best], blocked: Lines) -> Best {
-  claim is_best(steps, best, blocked, result)
-
-  var found = Best { bytes: 0, step: none }
-  for at, step in steps {
-    if lines.has(blocked, step.line) { continue }
-    bytes = step.bytes + best[blocked | step.blocks].bytes
-    if bytes > found.bytes { found = Best { bytes, step: at } }
+  var found = Best { bytes: 0, lowest: none }
+  for at, candidate in candidates {
+    if lines.has(blocked, candidate.line) { continue }
+    bytes = candidate.bytes + best[blocked | candidate.blocks].bytes
+    if bytes > found.bytes { found = Best { bytes, lowest: at } }
   }
 
   found
-}
-
-// Returns the layers of the deepest pile on a task with this mask, lowest first.
-pub fn Nesting.deepest_pile(self, mask: Lines) -> List<Layer> {
-  require mask <= lines.first(@priorities.size)
-
-  claim is_possible(@priorities, mask, result)
-  claim every layer in result { @layers.has(layer) }
-  claim result.sum(layer => layer.bytes) == @best[mask].bytes
-
-  var pile = List<Layer>(), blocked = mask
-  while @best[blocked].step is some(at) {
-    invariant is_possible(@priorities, mask, pile)
-    invariant pile.sum(layer => layer.bytes) + @best[blocked].bytes == @best[mask].bytes
-    invariant every line in 0..@priorities.size {
-      lines.has(blocked, line)
-        or (not lines.has(mask, line) and every layer in pile {
-          @priorities[line] > @priorities[layer.line] and not lines.has(layer.mask, line)
-        })
-    }
-
-    proof lines.union_stays_within(blocked, @steps[at].blocks, @priorities.size)
-    pile.push(@layers[at])
-    blocked |= @steps[at].blocks
-  }
-
-  pile
-}
-
-// No possible pile of the observed layers is deeper than the one that's found.
-pub proof fn none_is_deeper(nesting: Nesting, mask: Lines, pile: [Layer]) {
-  require mask <= lines.first(nesting.priorities.size)
-  require is_possible(nesting.priorities, mask, pile)
-  require every layer in pile { nesting.layers.has(layer) }
-
-  claim pile.sum(layer => layer.bytes) <= nesting.deepest_pile(mask).sum(layer => layer.bytes)
-
-  within_best(nesting, mask, pile)
-}
-
-proof fn within_best(nesting: Nesting, blocked: Lines, pile: [Layer]) {
-  require blocked <= lines.first(nesting.priorities.size)
-  require is_possible(nesting.priorities, blocked, pile)
-  require every layer in pile { nesting.layers.has(layer) }
-
-  claim pile.sum(layer => layer.bytes) <= nesting.best[blocked].bytes
-
-  if pile.size > 0 {
-    at = nesting.layers.find(pile[0]) else 0
-    step = nesting.steps[at]
-    within_best(nesting, blocked | step.blocks, pile[1..])
-  }
 }

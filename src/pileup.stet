@@ -1,4 +1,8 @@
 // Says which peaks can be on a stack together. Only claims use this.
+//
+// A *nest* is a list of peaks, lowest first, in which each can interrupt all that are beneath it.
+// The deepest nest of a run's peaks is a stack's worst case, and that of the peaks on all paths is
+// its bound. The report calls a worst case a pileup if the run never went that deep.
 import ./firmware { Firmware }
 import ./gauge { Gauge }
 import ./lines { Line }

@@ -2,7 +2,7 @@
 // paths, and suggests a size for it.
 import ./firmware { Context, Firmware }
 import ./lines { Lines }
-import ./nesting { Layer, Nesting }
+import ./nesting { Nesting }
 import ./paths { Paths }
 import ./peak { Peak }
 import ./pileup
@@ -47,11 +47,8 @@ pub fn estimates(
     }
   }
 
-  piles = piles_of(program, board.gauge.peaks)
-  nests = List.filled_by(
-    program.stacks.size,
-    stack => worst_nest(program, board.gauge.peaks, piles, stack),
-  )
+  search = Nesting(program, board.gauge.peaks)
+  nests = List.filled_by(program.stacks.size, stack => search.worst_nest(stack))
   worst = nests.map(nest => u32(nest.sum(peak => Int(peak.bytes))))
   stack_bounds = bounds(program, all_paths)
   sizes = policy.sizes(List.filled_by(nests.size, stack => need(worst[stack], stack_bounds[stack])))
@@ -114,13 +111,13 @@ fn bounds(program: Firmware, all_paths: Paths?) -> List<Bound> {
   claim every stack, bound in result { is_bound(bound, program, all_paths, stack) }
 
   found = all_paths else return List.filled(program.stacks.size, Bound.not_sought)
-  piles = piles_of(program, found.peaks)
+  search = Nesting(program, found.peaks)
   List.filled_by(program.stacks.size, stack => {
     if found.obstacles.obstructed.any(context => can_use(program, context, stack)) {
       return Bound.obstructed
     }
 
-    nest = worst_nest(program, found.peaks, piles, stack)
+    nest = search.worst_nest(stack)
     Bound.known(nest, nest.sum(peak => Int(peak.bytes)))
   })
 }
@@ -130,128 +127,4 @@ fn can_use(program: Firmware, context: Context, stack: Size) -> Bool {
     :task(number) => number == stack
     :handler(_) => (program.interrupt_stack() else stack) == stack
   }
-}
-
-fn piles_of(program: Firmware, peaks: [Peak]) -> Nesting {
-  claim is_built_from(result, program, peaks)
-
-  Nesting(program.priorities(), peaks.filter_map(peak => layer_of(peak)))
-}
-
-fn layer_of(peak: Peak) -> Layer? {
-  :handler(line) = peak.context else return none
-  Layer { line, mask: peak.mask, bytes: peak.bytes }
-}
-
-// Whether `piles` was built for this firmware, from just the handlers' peaks.
-spec fn is_built_from(piles: Nesting, program: Firmware, peaks: [Peak]) -> Bool {
-  piles.priorities.size == program.handlers.size
-    and (every line, handler in program.handlers { piles.priorities[line] == handler.priority })
-    and every peak in peaks {
-      if layer_of(peak) is some(layer) { piles.layers.has(layer) }
-    }
-}
-
-spec fn are_layers_of(pile: [Layer], nest: [Peak]) -> Bool {
-  pile.size == nest.size and every at, peak in nest {
-    peak.context is :handler(line)
-      and line == pile[at].line
-      and peak.mask == pile[at].mask
-      and peak.bytes == pile[at].bytes
-  }
-}
-
-// Handlers that can nest above a mask are no deeper than the pile that's found for it.
-proof fn pile_is_deepest(
-  program: Firmware,
-  peaks: [Peak],
-  piles: Nesting,
-  mask: Lines,
-  nest: [Peak],
-) {
-  require is_built_from(piles, program, peaks), mask <= lines.first(piles.priorities.size)
-  require pileup.can_nest(program, nest)
-  require every peak in nest {
-    peaks.has(peak)
-      and peak.context is :handler(line)
-      and line < program.handlers.size
-      and not lines.has(mask, line)
-  }
-
-  claim nest.sum(peak => peak.bytes) <= piles.deepest_pile(mask).sum(layer => layer.bytes)
-
-  pile = nest.map(peak => Layer {
-    line: if peak.context is :handler(line) { line } else { 0 },
-    mask: peak.mask,
-    bytes: peak.bytes,
-  })
-
-  nesting.none_is_deeper(piles, mask, pile)
-}
-
-fn worst_nest(program: Firmware, peaks: [Peak], piles: Nesting, stack: Size) -> List<Peak> {
-  proved require is_built_from(piles, program, peaks)
-
-  claim pileup.is_worst(program, peaks, stack, result)
-
-  if stack >= program.tasks.size { return worst_of_handlers(program, peaks, piles, stack) }
-  own = peaks.filter(peak => peak.context == :task(stack))
-  if program.interrupt_stack() is not none {
-    return [own.max_by(peak => peak.bytes) else panic("every task has a peak")]
-  }
-
-  lowest = most_exposed(own, piles)
-  above = peaks_of(piles.deepest_pile(lowest.mask), peaks)
-  nest = [lowest] + above
-  prove pileup.is_possible(program, peaks, stack, nest)
-  prove every other: List<Peak> {
-    if pileup.is_possible(program, peaks, stack, other) {
-      other.sum(peak => peak.bytes) <= nest.sum(peak => peak.bytes)
-    }
-  } by {
-    prove own.has(other[0])
-    pile_is_deepest(program, peaks, piles, other[0].mask, other[1..])
-  }
-
-  nest
-}
-
-// Every task starts with nothing masked, so no task's mask can spare a shared stack.
-fn worst_of_handlers(program: Firmware, peaks: [Peak], piles: Nesting, stack: Size) -> List<Peak> {
-  proved require is_built_from(piles, program, peaks), stack >= program.tasks.size
-
-  claim pileup.is_worst(program, peaks, stack, result)
-
-  nest = peaks_of(piles.deepest_pile(0), peaks)
-  prove every other: List<Peak> {
-    if pileup.is_possible(program, peaks, stack, other) {
-      other.sum(peak => peak.bytes) <= nest.sum(peak => peak.bytes)
-    }
-  } by {
-    pile_is_deepest(program, peaks, piles, 0, other)
-  }
-
-  nest
-}
-
-// Returns the task's peak that's deepest once handlers have piled onto it.
-fn most_exposed(own: [Peak], piles: Nesting) -> Peak {
-  claim own.has(result)
-  claim every peak in own { exposure(peak, piles) <= exposure(result, piles) }
-
-  own.max_by(peak => exposure(peak, piles)) else panic("every task has a peak")
-}
-
-fn exposure(peak: Peak, piles: Nesting) -> Int {
-  peak.bytes + piles.deepest_pile(peak.mask).sum(layer => Int(layer.bytes))
-}
-
-fn peaks_of(pile: [Layer], peaks: [Peak]) -> List<Peak> {
-  claim are_layers_of(pile, result)
-  claim every peak in result { peaks.has(peak) }
-  claim result.sum(peak => peak.bytes) == pile.sum(layer => layer.bytes)
-
-  pile.map(layer => {
-    peaks.first_where(peak => layer_of(peak) == layer) else panic("each layer came from a peak")
-  })
 }
