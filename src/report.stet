@@ -1,12 +1,12 @@
 // Writes a survey out as text.
 import unicode { Align }
+import ./bounds { Bound }
 import ./firmware { Context, Firmware, Pc }
 import ./lines
 import ./machine { Settings }
 import ./obstacles { Obstacle }
 import ./paths { Paths }
 import ./peak { Frame, Peak }
-import ./sizing { Bound }
 import ./survey { Skipped, StackSurvey, Survey }
 
 pub fn text(program: Firmware, settings: Settings, found: Survey) -> Text {

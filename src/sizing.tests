@@ -96,7 +96,7 @@ test "no run has a worst case above the bound" (firmware_seed: u64, seed: u64) {
   set_time_limit(120s)
   program = assembler.assemble(winding.firmware_text(firmware_seed))
   board = machine.run(program, Settings { cycles: each(7, 100, 20_000), seed }).board
-  all_bounds = bounds(program, paths.of(program))
+  all_bounds = bounds.of(program, paths.of(program))
   for stack, estimate in estimates(program, board, :margin(0)) {
     if all_bounds[stack] is :known(_, bytes) { expect estimate.worst <= bytes }
   }

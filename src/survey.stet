@@ -1,4 +1,5 @@
 // Everything that one run says about the firmware's stacks, and whether they pass.
+import ./bounds
 import ./firmware { Context, Firmware, Pc }
 import ./gauge { Gauge }
 import ./machine { Settings }
@@ -41,7 +42,7 @@ pub spec fn Survey.is_of(self, program: Firmware, policy: Policy, seeks_bounds: 
       stack.name == program.stacks[number].name
         and stack.declared == program.stacks[number].declared
         and pileup.is_worst(program, @measured.peaks, number, stack.estimate.nest)
-        and sizing.is_bound(stack.estimate.bound, program, @all_paths, number)
+        and bounds.is_bound(stack.estimate.bound, program, @all_paths, number)
     }
 }
 
