@@ -216,15 +216,15 @@ fn line_set(plan: Outline, edit statement: Statement) -> Lines {
   }
 
   var set: Lines = 0
-  for line in statement.list(rest => handler_line(plan, edit rest)) { set |= lines.only(line) }
-
+  statement.each_item(rest => { set |= lines.only(handler_line(plan, edit rest)) })
   set
 }
 
 // A run only checks the promise of a call that it makes, and paths take it on trust. So one that
 // its own line contradicts is refused here.
 fn listed_callees(plan: Outline, call: Instruction, edit statement: Statement) -> Set<Pc> {
-  starts = Set.of(statement.list(rest => function_start(plan, edit rest)))
+  var starts = Set<Pc>()
+  statement.each_item(rest => starts.add(function_start(plan, edit rest)))
   is_listed = starts.any(start => firmware.address_of(start) == call.value)
   if not is_listed and not flow.uses_register(call) {
     fail statement.error("this call's value isn't one of the functions that its `to` lists")

@@ -80,9 +80,7 @@ pub fn Statement.is_at_label(self) -> Bool {
 
 // Whether the line would begin with `NAME:`, but for a comma before its colon.
 pub fn Statement.has_comma_in_label(self) -> Bool {
-  colon = @words.find(":") else return false
-  commas = @words[..colon].count(word => word == ",")
-  commas > 0 and colon == commas + 1 and @without_commas().is_at_name()
+  @words.first_items(2).has(",") and @without_commas().is_at_label()
 }
 
 // Reads `NAME:`, if that comes next.
@@ -93,11 +91,10 @@ pub fn Statement.label(edit self) -> Text? {
 }
 
 // Reads one item or more, up to the end of the line. There may be a comma between two of them.
-pub fn Statement.list<T, E>(edit self, read_item: fn(edit Statement) -> T fails E) -> List<T> {
-  var items = List<T>()
+pub fn Statement.each_item<E>(edit self, read_item: fn(edit Statement) fails E) {
   loop {
-    items.push(read_item(edit self))
-    if @peek() is none { return items }
+    read_item(edit self)
+    if @peek() is none { return }
     _ = @eat(",")
   }
 }
