@@ -27,7 +27,10 @@ pub type Chains {
   claim every method { @extends(old self) }
 
 // A call that's in progress. Once it has been saved, `serial` is the number of its link.
-pub type Call { pub readonly site: Pc, pub readonly depth_before: u32, serial: Size? = none }
+pub type Call { pub readonly site: Pc, pub readonly depth_before: u32, serial: Int = unsaved }
+
+// This is below every serial number, so it finds no link.
+const unsaved = -1
 
 pub fn Call.new(site: Pc, depth_before: u32) -> Call { Call { site, depth_before } }
 
@@ -71,7 +74,7 @@ fn Chains.link(edit self, edit calls: List<Call>, base: u32) -> LinkId? {
   var caller: LinkId? = if linked > 0 { @link_of(calls[linked - 1]) } else { none }
   for at in linked..calls.size {
     invariant @knows(calls, base)
-    invariant every later in at..calls.size { not @is_linked(calls[later]) }
+    invariant every later in at..calls.size { calls[later].serial < @first_serial }
     invariant if at == 0 { caller is none } else { @is_link_of(caller, calls[at - 1]) }
 
     edit call = calls[at]
@@ -87,8 +90,7 @@ fn Chains.link(edit self, edit calls: List<Call>, base: u32) -> LinkId? {
 
 // Returns none if the call hasn't been saved since the last sweep.
 fn Chains.link_of(self, call: Call) -> LinkId? {
-  serial = try call.serial
-  if serial < @first_serial { none } else { LinkId.at(@links, serial - @first_serial) }
+  if call.serial < @first_serial { none } else { LinkId.at(@links, call.serial - @first_serial) }
 }
 
 fn Chains.id_of(edit self, link: Link) -> LinkId {
@@ -226,8 +228,8 @@ pub spec fn Chains.extends(self, earlier: Chains) -> Bool {
 // Whether each call's serial number finds its own link, or nothing.
 pub spec fn Chains.knows(self, calls: [Call], base: u32) -> Bool {
   every at, call in calls {
-    if call.serial is some(serial) and serial >= @first_serial {
-      @links.get(serial - @first_serial) is some(link)
+    if call.serial >= @first_serial {
+      @links.get(call.serial - @first_serial) is some(link)
         and link.site == call.site
         and link.bytes_before == call.depth_before - base
         and if at == 0 { link.caller is none } else { @is_link_of(link.caller, calls[at - 1]) }

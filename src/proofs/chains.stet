@@ -15,12 +15,8 @@ spec fn stored_openings(links: [Link], call: LinkId?) -> [Opening] {
     + [Opening { site: link.site, bytes_before: link.bytes_before }]
 }
 
-spec fn Chains.is_linked(self, call: Call) -> Bool {
-  call.serial is some(serial) and serial >= @first_serial
-}
-
 spec fn Chains.is_link_of(self, link: LinkId?, call: Call) -> Bool {
-  link is some(id) and call.serial is some(serial) and serial == @first_serial + Int(id)
+  link is some(id) and call.serial == @first_serial + Int(id)
 }
 
 proof fn links_give_calls(store: Chains, calls: [Call], base: u32, count: Int, last: LinkId?) {
