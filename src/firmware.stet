@@ -18,7 +18,6 @@ pub const entry_bytes = word_bytes * (1 + saved_registers)
 
 // r0 to r7, and then two that can only be read.
 pub type Register = u8 where it <= zero
-pub const general_registers = 8
 pub const stack_pointer = 8
 pub const zero = 9
 
