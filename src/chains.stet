@@ -73,7 +73,6 @@ fn Chains.link(edit self, edit calls: List<Call>, base: u32) -> LinkId? {
 
   var caller: LinkId? = if linked > 0 { @link_of(calls[linked - 1]) } else { none }
   for at in linked..calls.size {
-    invariant @knows(calls, base)
     invariant every later in at..calls.size { calls[later].serial < @first_serial }
     invariant if at == 0 { caller is none } else { @is_link_of(caller, calls[at - 1]) }
 

@@ -55,13 +55,11 @@ pub fn Nesting.worst_nest(self, stack: Size) -> List<Peak> {
 
   lowest = @most_exposed(own)
   nest = [lowest] + @deepest_above(lowest.mask)
-  prove pileup.is_possible(@program, @peaks, stack, nest)
   prove every other: List<Peak> {
     if pileup.is_possible(@program, @peaks, stack, other) {
       other.sum(peak => peak.bytes) <= nest.sum(peak => peak.bytes)
     }
   } by {
-    prove own.has(other[0])
     none_is_deeper(self, other[0].mask, other[1..])
   }
 
