@@ -29,8 +29,21 @@ pub fn estimates(
 ) -> List<Estimate> {
   proved require board.is_explained(program)
 
-  claim if policy is :margin(_) { succeeds }
+  // It only fails if the policy refuses the stacks' true needs.
   claim if fails { Policy.sizes failed }
+  claim before Policy.sizes(asked, needs) {
+    last bounds.of returned found
+      and asked == policy
+      and needs.size == program.stacks.size
+      and every stack, bytes in needs {
+        any nest: List<Peak> {
+          pileup.is_worst(program, board.gauge.peaks, stack, nest)
+            and bytes == need_of(nest.sum(peak => peak.bytes), found[stack])
+        }
+      }
+  }
+
+  claim if policy is :margin(_) { succeeds }
   claim if succeeds {
     result.size == program.stacks.size and are_sized_by(result, policy)
   }
@@ -81,6 +94,6 @@ pub spec fn are_sized_by(found: [Estimate], policy: Policy) -> Bool {
 }
 
 // A stack needs its bound, or with no bound, its worst case.
-spec fn need_of(worst: u32, bound: Bound) -> Size {
+spec fn need_of(worst: Int, bound: Bound) -> Int {
   if bound is :known(_, bytes) { bytes } else { worst }
 }
