@@ -37,7 +37,6 @@ These are the ones that SPEC.md, README.md and CONTROLLER.md don't give.
   one whose mask was used first. Of equal nests or paths, it may give any.
 - A task's mask doesn't lower a shared interrupt stack's worst case, since every task starts
   unmasked.
-- PEAKS has each task's and handler's highest peak, and any other that's part of a worst case.
 - A function's frame includes its return address. Equal frames in a row share a line.
 - Paint is read to the byte. Each `+N` is how far one place goes beyond the reading, so they don't
   add up.

@@ -41,7 +41,8 @@ bytes, but it would overflow if `tick` and `serial` both came while it was at it
 
 The rest of the report has these sections, and ends with PASS or FAIL.
 - WORST CASES gives the nest behind each worst case.
-- PEAKS gives the calls that were in progress at those peaks. Each call's bytes are its *frame*.
+- PEAKS gives the calls that were in progress at those peaks, and at each task's and handler's
+  highest. Each call's bytes are its *frame*.
 - WHERE PAINT FALLS SHORT names the places that went deeper than the paint shows.
 - NOT MEASURED lists every instruction that each task and handler skipped, in its own code and in
   the functions that it called, and each function that nothing called. Those don't fail the run, so
